@@ -115,13 +115,13 @@ pub fn Statement.whole(
 }
 
 // Reads watts or seconds exactly, as milliwatts or milliseconds.
-pub fn Statement.thousandths(self, key: Str, fallback: Int? = none) -> Int {
+pub fn Statement.thousandths(self, key: Str, high: Int = largest, fallback: Int? = none) -> Int {
   if not @has(key) and fallback is some(units) { return units }
-  if Thousandths.read(@text(key)) is some(number) and 0 <= number.units <= largest * 1000 {
+  if Thousandths.read(@text(key)) is some(number) and 0 <= number.units <= high * 1000 {
     return number.units
   }
 
-  fail @mistake("{key} must be a number from 0 to {largest}, with at most three decimal places")
+  fail @mistake("{key} must be a number from 0 to {high}, with at most three decimal places")
 }
 
 pub fn Statement.point(self, key: Str) -> Point { @parse_point(key, @text(key)) }

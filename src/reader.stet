@@ -1,0 +1,143 @@
+// Builds a Show from the text of its file, or fails with the first Mistake that it finds.
+import vectors { vec3 }
+import ./show { Bulb, LightString, Show, Supply, Trunk }
+import ./statement { Mistake, Statement, largest, parse_all }
+import ./wire { Point, TooShort, Wire }
+
+// Each kind refers only to those of earlier passes, so a file can list things in any order.
+table Kind | pass: Int {
+  supply   | 0
+  hook     | 0
+  trunk    | 0
+  string   | 1
+  spiral   | 1
+}
+
+const shortest = 0.001        // A millimeter, or a millisecond.
+const most_bulb_watts = 1000  // With this, a supply's total can't overflow.
+
+// The things of one kind that have been named so far.
+type Names<T> { kind: Text, things: Map<Text, T> = Map() }
+
+fn Names.define(edit self, statement: Statement, take thing: T) {
+  name = statement.name()
+  if @things.has(name) {
+    fail statement.mistake("there's already one {@kind} named '{name}'")
+  }
+
+  @things[name] = thing
+}
+
+fn Names.find(self, statement: Statement, name: Str) -> read T {
+  @things.get(name) else fail statement.mistake("there's no {@kind} named '{name}'")
+}
+
+type Reader {
+  show: Show = Show {},
+  supplies: Names<Size> = Names { kind: "supply" },
+  hooks: Names<Point> = Names { kind: "hook" },
+  trunks: Names<Trunk> = Names { kind: "trunk" },
+  strings: Names<Size> = Names { kind: "string" },
+}
+
+pub fn read_show(text: Str) -> Show {
+  var statements = parse_all(text).map(statement => (kind_of(statement), statement))
+  statements.sort_by(((kind, _)) => kind.pass)
+
+  var reader = Reader {}
+  for (kind, statement) in statements {
+    match kind {
+      :supply => reader.add_supply(statement)
+      :hook => reader.add_hook(statement)
+      :trunk => reader.add_trunk(statement)
+      :string => reader.add_string(statement)
+      :spiral => reader.add_spiral(statement)
+    }
+  }
+
+  if reader.show.strings.is_empty() {
+    fail Mistake { line: none, message: "there are no lights. Add a string or a spiral" }
+  }
+
+  reader.show
+}
+
+fn kind_of(statement: Statement) -> Kind {
+  if Kind.from_name(statement.kind) is some(kind) { return kind }
+  kinds = Kind.all.map(kind => kind.name).join(", ")
+  fail statement.mistake("a line can't start with '{statement.kind}'. Use one of {kinds}")
+}
+
+fn Reader.add_supply(edit self, statement: Statement) {
+  statement.allow_only(["watts"])
+  @supplies.define(statement, @show.supplies.size)
+  @show.supplies.push(Supply { name: statement.name(), limit: statement.thousandths("watts") })
+}
+
+fn Reader.add_hook(edit self, statement: Statement) {
+  statement.allow_only(["at"])
+  @hooks.define(statement, statement.point("at"))
+}
+
+fn Reader.add_trunk(edit self, statement: Statement) {
+  statement.allow_only(["at", "radius", "height"])
+  trunk = Trunk {
+    base: statement.point("at"),
+    radius: statement.number("radius", shortest),
+    height: statement.number("height", shortest),
+  }
+
+  @trunks.define(statement, trunk)
+  @show.trunks.push(trunk)
+}
+
+fn Reader.add_string(edit self, statement: Statement) {
+  statement.allow_only(["hooks", "sag", "length", "supply", "bulbs", "watts", "idle"])
+  hooks: List<Point> = statement.list("hooks").map(name => @hooks.find(statement, name))
+  if hooks.size < 2 { fail statement.mistake("a string needs at least two hooks") }
+  for at in 1..hooks.size {
+    if (hooks[at] - hooks[at - 1]).length() < shortest / 2 {
+      fail statement.mistake("hooks {at} and {at + 1} of this string are in the same place")
+    }
+  }
+
+  @add_bulbs(statement, hang(statement, hooks), hooks)
+}
+
+fn hang(statement: Statement, hooks: [Point]) -> Wire {
+  if not statement.has("length") {
+    return Wire.with_sag(hooks, statement.number("sag", 0, fallback: 0))
+  }
+
+  if statement.has("sag") { fail statement.mistake("give sag= or length=, but not both") }
+  length = statement.number("length", shortest)
+  Wire.with_length(hooks, length) catch TooShort(short) {
+    needed = (short.needed * 1000).ceil() / 1000
+    fail statement.mistake("the string is too short. These hooks need {needed} m")
+  }
+}
+
+fn Reader.add_spiral(edit self, statement: Statement) {
+  statement.allow_only(["trunk", "from", "to", "turns", "supply", "bulbs", "watts", "idle"])
+  trunk = @trunks.find(statement, statement.text("trunk"))
+  from = statement.number("from", 0, trunk.height, fallback: 0)
+  to = statement.number("to", 0, trunk.height, fallback: trunk.height)
+  turns = statement.number("turns", -largest)
+  if turns.abs() < 0.001 { fail statement.mistake("a spiral needs some turns") }
+  wire = Wire.spiral(trunk.base + vec3(0, from, 0), to - from, trunk.radius, turns)
+  @add_bulbs(statement, wire, [])
+}
+
+fn Reader.add_bulbs(edit self, statement: Statement, take wire: Wire, take hooks: List<Point>) {
+  @strings.define(statement, @show.strings.size)
+  supply = @supplies.find(statement, statement.text("supply"))
+  bulb_count = statement.whole("bulbs", 1)
+  full = statement.thousandths("watts", most_bulb_watts)
+  idle = statement.thousandths("idle", most_bulb_watts, fallback: 0)
+  first_bulb = @show.bulbs.size
+  for along in wire.even_distances(bulb_count) {
+    @show.bulbs.push(Bulb { position: wire.point_at(along), along, supply, idle, full })
+  }
+
+  @show.strings.push(LightString { name: statement.name(), wire, hooks, first_bulb, bulb_count })
+}

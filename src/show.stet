@@ -1,0 +1,35 @@
+// A show, as its file describes it, with every bulb located.
+import ./wire { Point, Wire }
+
+pub type Milliwatts = Int where 0 <= it <= 1_000_000_000
+
+pub data Show {
+  supplies: List<Supply> = [],
+  trunks: List<Trunk> = [],
+  strings: List<LightString> = [],
+  bulbs: List<Bulb> = [],  // In wiring order: string by string, each from its start.
+}
+
+pub data Supply { name: Text, limit: Milliwatts }
+
+pub data Trunk { base: Point, radius: F64, height: F64 }
+
+pub data LightString {
+  name: Text,
+  wire: Wire,
+  hooks: List<Point>,  // A spiral has none.
+  first_bulb: Size,
+  bulb_count: Size,
+}
+
+pub data Bulb {
+  position: Point,
+  along: F64,  // Meters of wire from the start of its string.
+  supply: Size,
+  idle: Milliwatts,  // What it draws even when it's dark.
+  full: Milliwatts,  // What it draws on top of that at full white.
+}
+
+pub fn Show.bulbs_of(self, string: LightString) -> [Bulb] {
+  @bulbs[string.first_bulb..string.first_bulb + string.bulb_count]
+}
