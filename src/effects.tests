@@ -1,0 +1,75 @@
+const red = Color { red: 200, green: 0, blue: 0 }
+const blue = Color { red: 0, green: 0, blue: 200 }
+
+// An effect from 1 s to 9 s, on bulbs that are a meter apart.
+fn effect_of(pattern: Pattern, bulbs: Size = 5) -> Effect {
+  Effect {
+    name: "test",
+    pattern,
+    targets: List.filled_by(bulbs, bulb => Target { bulb, distance: F64(bulb) }),
+    palette: [red, blue],
+    brightness: 1,
+    start: 1,
+    end: 9,
+    fade: 0,
+    priority: 0,
+  }
+}
+
+fn Effect.colors_at(self, seconds: F64) -> List<Color> {
+  var colors = List.filled(@targets.size, color.black)
+  @paint(seconds, edit colors)
+  colors
+}
+
+// Red is positive, and blue is negative.
+fn Effect.values_at(self, seconds: F64) -> List<Int> {
+  @colors_at(seconds).map(each => Int(each.red) - Int(each.blue))
+}
+
+test "a glow takes its colors in turn, from its start until just before its end" {
+  glow = effect_of(:glow)
+  expect glow.values_at(each(1.0, 8.99)) == [200, -200, 200, -200, 200]
+  expect glow.values_at(each(0.99, 9.0)) == [0, 0, 0, 0, 0]
+}
+
+test "an effect fades in and out, up to its brightness" {
+  glow = Effect { ..effect_of(:glow), fade: 2, brightness: 0.5 }
+  expect [1.0, 2, 3, 7, 8.5].map(seconds => glow.values_at(seconds)[0]) == [0, 50, 100, 100, 25]
+}
+
+test "overlapping light adds up, and stops at 255" {
+  var colors = List.filled(5, red)
+  effect_of(:glow).paint(2, edit colors)
+  expect colors[0] == Color { red: 255, green: 0, blue: 0 }
+  expect colors[1] == Color { red: 200, green: 0, blue: 200 }
+}
+
+test "a chase's comets keep their colors, and trail their tails" {
+  forward = effect_of(:chase(Chase { speed: 2, spacing: 4, tail: 2 }))
+  expect forward.values_at(1) == [200, 0, 0, -50, -200]
+  expect forward.values_at(1.5) == [50, 200, 0, 0, -50]
+
+  backward = effect_of(:chase(Chase { speed: -2, spacing: 4, tail: 2 }))
+  expect backward.values_at(1) == [200, 50, 0, 0, -200]
+  expect backward.values_at(1.5) == [50, 0, 0, -200, -50]
+}
+
+test "a sweep enters from outside, crosses, and comes again in the next color" {
+  sweep = effect_of(:sweep(Sweep { period: 4, width: 4, extent: 4 }))
+  expect sweep.values_at(1) == [0, 0, 0, 0, 0]
+  expect sweep.values_at(2) == [200, 100, 0, 0, 0]
+  expect sweep.values_at(3) == [0, 100, 200, 100, 0]
+  expect sweep.values_at(8) == [0, 0, 0, -100, -200]
+}
+
+test "a twinkle lights about its share of the bulbs, smoothly, as its seed says" {
+  twinkle = effect_of(:twinkle(Twinkle { period: 1, chance: 0.3, seed: 1 }), 2000)
+  values = twinkle.values_at(2)
+  expect 230 < values.count(value => value > 0) < 350
+  expect 230 < values.count(value => value < 0) < 350
+  for at, next in twinkle.values_at(2.01) { expect (next - values[at]).abs() <= 7 }
+
+  other = effect_of(:twinkle(Twinkle { period: 1, chance: 0.3, seed: 2 }), 2000)
+  expect other.values_at(2) != values
+}
