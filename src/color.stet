@@ -5,17 +5,17 @@ pub data Color { red: u8, green: u8, blue: u8 }
 pub const black = Color { red: 0, green: 0, blue: 0 }
 
 pub table Named | code: Int {
-  warm    | 0xffb45a
-  white   | 0xffffff
-  ice     | 0xa0d8ff
-  red     | 0xff1408
-  orange  | 0xff6400
-  gold    | 0xffbe1e
-  green   | 0x0cdc32
-  teal    | 0x00d2b4
-  blue    | 0x1446ff
-  purple  | 0x9620ff
-  pink    | 0xff3c96
+  warm          | 0xffb45a
+  white         | 0xffffff
+  ice           | 0xa0d8ff
+  red           | 0xff1408
+  orange        | 0xff6400
+  gold          | 0xffbe1e
+  green         | 0x0cdc32
+  teal          | 0x00d2b4
+  blue          | 0x1446ff
+  purple        | 0x9620ff
+  pink          | 0xff3c96
 }
 
 // Reads a name, or #rrggbb.

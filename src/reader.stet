@@ -1,19 +1,29 @@
 // Builds a Show from the text of its file, or fails with the first Mistake that it finds.
 import vectors { vec3 }
-import ./show { Bulb, LightString, Show, Supply, Trunk }
+import ./color { Color }
+import ./effects { Chase, Effect, Palette, Pattern, Sweep, Target, Twinkle }
+import ./show { Bulb, LightString, Show, Supply, Timing, Trunk }
 import ./statement { Mistake, Statement, largest, parse_all }
 import ./wire { Point, TooShort, Wire }
 
+part reader_effects
+
 // Each kind refers only to those of earlier passes, so a file can list things in any order.
 table Kind | pass: Int {
+  show     | 0
   supply   | 0
   hook     | 0
   trunk    | 0
   string   | 1
   spiral   | 1
+  glow     | 2
+  chase    | 2
+  twinkle  | 2
+  sweep    | 2
 }
 
 const shortest = 0.001        // A millimeter, or a millisecond.
+const most_fps = 1000         // Times are written to the millisecond.
 const most_bulb_watts = 1000  // With this, a supply's total can't overflow.
 
 // The things of one kind that have been named so far.
@@ -38,6 +48,8 @@ type Reader {
   hooks: Names<Point> = Names { kind: "hook" },
   trunks: Names<Trunk> = Names { kind: "trunk" },
   strings: Names<Size> = Names { kind: "string" },
+  effects: Names<Size> = Names { kind: "effect" },
+  has_timing: Bool = false,
 }
 
 pub fn read_show(text: Str) -> Show {
@@ -47,11 +59,16 @@ pub fn read_show(text: Str) -> Show {
   var reader = Reader {}
   for (kind, statement) in statements {
     match kind {
+      :show => reader.set_timing(statement)
       :supply => reader.add_supply(statement)
       :hook => reader.add_hook(statement)
       :trunk => reader.add_trunk(statement)
       :string => reader.add_string(statement)
       :spiral => reader.add_spiral(statement)
+      :glow => reader.add_glow(statement)
+      :chase => reader.add_chase(statement)
+      :twinkle => reader.add_twinkle(statement)
+      :sweep => reader.add_sweep(statement)
     }
   }
 
@@ -66,6 +83,23 @@ fn kind_of(statement: Statement) -> Kind {
   if Kind.from_name(statement.kind) is some(kind) { return kind }
   kinds = Kind.all.map(kind => kind.name).join(", ")
   fail statement.mistake("a line can't start with '{statement.kind}'. Use one of {kinds}")
+}
+
+fn Reader.set_timing(edit self, statement: Statement) {
+  statement.refuse_name()
+  statement.allow_only(["length", "fps", "ease"])
+  if @has_timing { fail statement.mistake("there's already a show line") }
+  @has_timing = true
+
+  fps = statement.whole("fps", 1, most_fps, fallback: 20)
+  length_ms = statement.thousandths("length", fallback: 10_000)
+  if length_ms == 0 { fail statement.mistake("length must be more than 0") }
+  ease_ms = statement.thousandths("ease", fallback: 1000)
+  @show.timing = Timing {
+    frames: (length_ms * fps).ceil_div(1000),
+    fps,
+    ease_frames: max((ease_ms * fps).ceil_div(1000), 1),
+  }
 }
 
 fn Reader.add_supply(edit self, statement: Statement) {

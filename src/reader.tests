@@ -44,3 +44,55 @@ test "a layout that can't be built is refused" {
   expect mistake_in("string a hooks=left,right {lights}\nspiral a trunk=oak turns=1 {lights}")
     == "there's already one string named 'a'"
 }
+
+const two_strings = """
+  string a hooks=left,right supply=plug bulbs=3 watts=0.3
+  string b hooks=right,left supply=plug bulbs=2 watts=0.3
+  """
+
+fn read_effect(line: Str) -> Effect { read_show("{line}\n{yard}\n{two_strings}").effects[0] }
+
+fn Effect.path(self) -> List<(Int, F64)> { @targets.map(target => (target.bulb, target.distance)) }
+
+test "a chase follows the wire, through its strings in the order given" {
+  expect read_effect("chase c").path() == [(0, 0), (1, 2), (2, 4), (3, 4), (4, 8)]
+  expect read_effect("chase c on=b,a").path() == [(3, 0), (4, 4), (0, 4), (1, 6), (2, 8)]
+}
+
+test "a sweep goes by place, whatever the wiring" {
+  sweep = read_effect("sweep s toward=-3,0,0 width=1")
+  expect sweep.path() == [(0, 4), (1, 2), (2, 0), (3, 0), (4, 4)]
+  expect sweep.pattern == :sweep(Sweep { period: 3, width: 1, extent: 4 })
+}
+
+test "an effect's settings are read" {
+  effect = read_effect("twinkle t color=white,#000001 brightness=50 start=1 fade=2 priority=-3")
+  expect effect.palette.map(each => each.blue) == [255, 1]
+  expect (effect.brightness, effect.start, effect.end, effect.fade) == (0.5, 1, 10, 2)
+  expect effect.priority == -3
+}
+
+test "a show's length is rounded up to whole frames" {
+  expect read_show("{yard}\n{two_strings}\nshow").timing == Timing {}
+  expect read_show("{yard}\n{two_strings}\nshow length=0.1 fps=30 ease=0").timing
+    == Timing { frames: 3, fps: 30, ease_frames: 1 }
+  expect read_show("{yard}\n{two_strings}\nshow length=0.101 fps=30 ease=0.5").timing
+    == Timing { frames: 4, fps: 30, ease_frames: 15 }
+}
+
+test "an effect that can't be played is refused" {
+  (line, message) = each(
+    ("glow g on=c", "there's no string named 'c'"),
+    ("glow g on=a,a", "on= lists 'a' twice"),
+    ("glow g start=10", "an effect has to start before it ends"),
+    ("glow g start=11 end=12", "start must be a number from 0 to 10"),
+    ("glow g color=red,", "'' isn't a color"),
+    ("glow g speed=1", "glow has no setting 'speed'"),
+    ("glow g\nchase g", "there's already one effect named 'g'"),
+    ("chase c spacing=1 tail=2", "tail must be a number from 0.001 to 1"),
+    ("sweep s toward=0,0,0", "toward can't be 0,0,0"),
+    ("show length=0", "length must be more than 0"),
+    ("show\nshow", "there's already a show line"),
+  )
+  expect mistake_in("{two_strings}\n{line}").starts_with(message)
+}

@@ -1,14 +1,29 @@
 // A show, as its file describes it, with every bulb located.
+import ./effects { Effect }
 import ./wire { Point, Wire }
 
 pub type Milliwatts = Int where 0 <= it <= 1_000_000_000
 
 pub data Show {
+  timing: Timing = Timing {},
   supplies: List<Supply> = [],
   trunks: List<Trunk> = [],
   strings: List<LightString> = [],
   bulbs: List<Bulb> = [],  // In wiring order: string by string, each from its start.
+  effects: List<Effect> = [],
 }
+
+pub type Count = Size where it >= 1
+
+pub data Timing {
+  frames: Count = 200,
+  fps: Count = 20,
+  ease_frames: Count = 20,  // How long dimming takes to go from full brightness to dark.
+}
+
+pub fn Timing.seconds_at(self, frame: Int) -> F64 { F64(frame) / F64(@fps) }
+
+pub fn Timing.seconds(self) -> F64 { @seconds_at(@frames) }
 
 pub data Supply { name: Text, limit: Milliwatts }
 

@@ -1,0 +1,121 @@
+// Reads the lines that describe effects.
+part of reader
+
+const effect_keys: [Str] = ["on", "color", "brightness", "start", "end", "fade", "priority"]
+
+fn Reader.add_glow(edit self, statement: Statement) {
+  statement.allow_only(effect_keys)
+  @add_effect(statement, :glow, @wire_targets(statement))
+}
+
+fn Reader.add_chase(edit self, statement: Statement) {
+  statement.allow_only(effect_keys + ["speed", "spacing", "tail"])
+  spacing = statement.number("spacing", shortest, fallback: 2)
+  chase = Chase {
+    speed: statement.number("speed", -largest, fallback: 2),
+    spacing,
+    tail: statement.number("tail", shortest, spacing, fallback: spacing / 2),
+  }
+
+  @add_effect(statement, :chase(chase), @wire_targets(statement))
+}
+
+fn Reader.add_twinkle(edit self, statement: Statement) {
+  statement.allow_only(effect_keys + ["period", "density", "seed"])
+  twinkle = Twinkle {
+    period: statement.number("period", shortest, fallback: 1),
+    chance: statement.number("density", 0, 100, fallback: 30) / 100,
+    seed: statement.whole("seed", 0, fallback: @show.effects.size),
+  }
+
+  @add_effect(statement, :twinkle(twinkle), @wire_targets(statement))
+}
+
+fn Reader.add_sweep(edit self, statement: Statement) {
+  statement.allow_only(effect_keys + ["toward", "width", "period"])
+  toward: Point = if statement.has("toward") { statement.point("toward") } else { vec3(1, 0, 0) }
+  direction = toward.normalize() else fail statement.mistake("toward can't be 0,0,0")
+
+  var targets = @wire_targets(statement), nearest = F64.infinity(), farthest = -F64.infinity()
+  for edit target in targets {
+    target.distance = @show.bulbs[target.bulb].position.dot(direction)
+    nearest = min(nearest, target.distance)
+    farthest = max(farthest, target.distance)
+  }
+
+  for edit target in targets { target.distance -= nearest }
+  sweep = Sweep {
+    period: statement.number("period", shortest, fallback: 3),
+    width: statement.number("width", shortest, fallback: 2),
+    extent: farthest - nearest,
+  }
+
+  @add_effect(statement, :sweep(sweep), targets)
+}
+
+// Returns the bulbs that an effect is on, measured as if its strings were joined end to end.
+fn Reader.wire_targets(self, statement: Statement) -> List<Target> {
+  var targets = List<Target>(), wire_before = 0.0
+  for index in @chosen_strings(statement) {
+    string = @show.strings[index]
+    for at, bulb in @show.bulbs_of(string) {
+      targets.push(Target { bulb: string.first_bulb + at, distance: wire_before + bulb.along })
+    }
+
+    wire_before += string.wire.length()
+  }
+
+  targets
+}
+
+fn Reader.chosen_strings(self, statement: Statement) -> List<Size> {
+  if not statement.has("on") { return @strings.things.values() }
+  var chosen = Set<Size>()
+  for name in statement.list("on") {
+    index = @strings.find(statement, name)
+    if chosen.has(index) { fail statement.mistake("on= lists '{name}' twice") }
+    chosen.add(index)
+  }
+
+  chosen.keys()
+}
+
+fn Reader.add_effect(
+  edit self,
+  statement: Statement,
+  pattern: Pattern,
+  take targets: List<Target>,
+) {
+  @effects.define(statement, @show.effects.size)
+  length = @show.timing.seconds()
+  start = statement.number("start", 0, length, fallback: 0)
+  end = statement.number("end", 0, fallback: length)
+  if end <= start {
+    fail statement.mistake("an effect has to start before it ends")
+  }
+
+  effect = Effect {
+    name: statement.name(),
+    pattern,
+    targets,
+    palette: read_palette(statement),
+    brightness: statement.number("brightness", 0, 100, fallback: 100) / 100,
+    start,
+    end,
+    fade: statement.number("fade", 0, fallback: 0),
+    priority: statement.whole("priority", -largest, fallback: 0),
+  }
+
+  @show.effects.push(effect)
+}
+
+fn read_palette(statement: Statement) -> Palette {
+  if not statement.has("color") { return [color.Named.warm.color()] }
+  statement.list("color").map(text => parse_color(statement, text))
+}
+
+fn parse_color(statement: Statement, text: Str) -> Color {
+  if Color.parse(text) is some(known) { return known }
+  names = color.Named.all.map(named => named.name).join(", ")
+  fail statement.mistake("'{text}' isn't a color. Use #rrggbb or one of {names}")
+}
