@@ -2,6 +2,7 @@
 import vectors { vec3 }
 import ./color { Color }
 import ./effects { Chase, Effect, Palette, Pattern, Sweep, Target, Twinkle }
+import ./power
 import ./show { Bulb, LightString, Show, Supply, Timing, Trunk }
 import ./statement { Mistake, Statement, largest, parse_all }
 import ./wire { Point, TooShort, Wire }
@@ -76,6 +77,10 @@ pub fn read_show(text: Str) -> Show {
     fail Mistake { line: none, message: "there are no lights. Add a string or a spiral" }
   }
 
+  for (kind, statement) in statements {
+    if kind is :supply { reader.check_idle_draw(statement) }
+  }
+
   reader.show
 }
 
@@ -106,6 +111,16 @@ fn Reader.add_supply(edit self, statement: Statement) {
   statement.allow_only(["watts"])
   @supplies.define(statement, @show.supplies.size)
   @show.supplies.push(Supply { name: statement.name(), limit: statement.thousandths("watts") })
+}
+
+fn Reader.check_idle_draw(self, statement: Statement) {
+  supply = @supplies.find(statement, statement.name())
+  idle = power.idle_draw(@show, supply)
+  if idle > power.budget(@show.supplies[supply]) {
+    fail statement.mistake(
+      "this supply's bulbs draw {power.watts_text(idle)} even when they're dark"
+    )
+  }
 }
 
 fn Reader.add_hook(edit self, statement: Statement) {

@@ -96,3 +96,9 @@ test "an effect that can't be played is refused" {
   )
   expect mistake_in("{two_strings}\n{line}").starts_with(message)
 }
+
+test "a supply has to be able to feed its bulbs when they're dark" {
+  expect mistake_in("string a hooks=left,right supply=plug bulbs=10 watts=1 idle=1") == "nothing"
+  expect mistake_in("string a hooks=left,right supply=plug bulbs=10 watts=1 idle=1.001")
+    == "this supply's bulbs draw 10.01 W even when they're dark"
+}

@@ -1,0 +1,33 @@
+// What bulbs draw from their supplies. A channel at 1 draws a 765th of a bulb's full power, so
+// power is counted in 765ths of a milliwatt, and no sum is ever rounded.
+import ./color { Color }
+import ./show { Bulb, Show, Supply }
+
+const per_milliwatt = 3 * 255
+
+pub fn bulb_draw(bulb: Bulb, color: Color) -> Int {
+  bulb.idle * per_milliwatt + bulb.full * (Int(color.red) + color.green + color.blue)
+}
+
+pub fn budget(supply: Supply) -> Int { supply.limit * per_milliwatt }
+
+// What a supply draws when the show's bulbs have these colors.
+pub fn draw(show: Show, supply: Size, colors: [Color]) -> Int {
+  var total = 0
+  for at, bulb in show.bulbs {
+    if bulb.supply == supply { total += bulb_draw(bulb, colors[at]) }
+  }
+
+  total
+}
+
+// What a supply draws when every bulb is dark. No dimming can get below this.
+pub fn idle_draw(show: Show, supply: Size) -> Int {
+  show.bulbs.sum(bulb => if bulb.supply == supply { bulb.idle * per_milliwatt } else { 0 })
+}
+
+// This rounds up to a milliwatt, so that a draw that's over its limit never reads as equal to it.
+pub fn watts_text(power: Int) -> Text { "{F64(power.ceil_div(per_milliwatt)) / 1000} W" }
+
+expect watts_text(765 * 1500) == "1.5 W"
+expect watts_text(765 * 1500 + 1) == "1.501 W"
