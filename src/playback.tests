@@ -1,0 +1,116 @@
+import ./reader { read_show }
+
+const hooks = "hook left at=0,2,0\nhook right at=4,2,0"
+
+test "a background makes way for a flash, and the other supply plays on" {
+  frames = play(read_show("""
+    {hooks}
+    show length=10 fps=1 ease=4
+    supply small watts=0.2
+    supply large watts=0.4
+    string a hooks=left,right supply=small bulbs=1 watts=0.765
+    string b hooks=left,right supply=large bulbs=1 watts=0.765
+    glow background color=#0000c8
+    glow flash color=#c80000 start=5 end=6 priority=1
+    """))
+  expect frames.map(frame => frame.colors[0].blue) == [200, 200, 150, 100, 50, 0, 50, 100, 150, 200]
+  expect frames.map(frame => frame.colors[0].red) == [0, 0, 0, 0, 0, 200, 0, 0, 0, 0]
+  expect frames.all(frame => frame.colors[1].blue == 200)
+}
+
+test "a show with no effects is dark" {
+  frames =
+    play(read_show("{hooks}\nsupply s watts=0\nstring a hooks=left,right supply=s bulbs=2 watts=1"))
+  expect frames.size == 200 and frames.all(frame => frame.colors == [color.black, color.black])
+}
+
+// These are small, so that generated effects often share a string, a moment and a priority.
+type Few = Int where 0 <= it <= 2
+type Second = Int where 0 <= it <= 5
+type Kind = glow | chase | twinkle | sweep
+
+data Cue {
+  kind: Kind,
+  string: Few?,
+  color: color.Named,
+  start: Second,
+  lasts: Second,
+  priority: Few,
+}
+
+// The supplies' strings alternate. Supply 0 idles at 40 mW, and supply 1 at 30.
+fn show_of(cues: [Cue], spare_milliwatts: [Int], ease_seconds: Int) -> Show {
+  var text = """
+    {hooks}
+    show length=6 fps=2 ease={ease_seconds}
+    supply p0 watts={F64(40 + spare_milliwatts[0]) / 1000}
+    supply p1 watts={F64(30 + spare_milliwatts[1]) / 1000}
+    string s0 hooks=left,right supply=p0 bulbs=2 watts=0.3 idle=0.02
+    string s1 hooks=right,left supply=p1 bulbs=3 watts=0.5 idle=0.01 sag=1
+    string s2 hooks=left,right supply=p0 bulbs=2 watts=0.7
+    """
+  for at, cue in cues {
+    text += "\n{cue.kind.name} e{at} color={cue.color.name} priority={cue.priority}"
+    text += " start={cue.start} end={cue.start + cue.lasts + 1}"
+    if cue.string is some(string) { text += " on=s{string}" }
+  }
+
+  read_show(text)
+}
+
+// The colors that the effects at or above a priority ask for, with no layers or gains.
+fn asked_for(show: Show, frame: Int, least_priority: Int) -> List<Color> {
+  var colors = List.filled(show.bulbs.size, color.black)
+  for effect in show.effects {
+    if effect.priority >= least_priority { effect.paint(F64(frame) / 2, edit colors) }
+  }
+
+  colors
+}
+
+fn is_over(show: Show, supply: Int, colors: [Color]) -> Bool {
+  var milliwatts = 0.0
+  for at, bulb in show.bulbs {
+    if bulb.supply != supply { continue }
+    milliwatts += F64(bulb.idle)
+    for value in [colors[at].red, colors[at].green, colors[at].blue] {
+      milliwatts += F64(bulb.full) / 3 * F64(value) / 255
+    }
+  }
+
+  milliwatts > F64(show.supplies[supply].limit) + 1e-6
+}
+
+test "any show keeps the rules" (cues: List<Cue>, spare: [u8; 2], ease_seconds: Few) {
+  show = show_of(cues, spare.map(each => Int(each) * 7), ease_seconds)
+  frames = play(show)
+  expect frames.size == 12 and frames.all(frame => frame.colors.size == 7)
+
+  for supply in 0..2 {
+    is_ever_over = List.filled_by(12, at => is_over(show, supply, asked_for(show, at, 0))).has(true)
+    for at, frame in frames {
+      expect not is_over(show, supply, frame.colors)
+      check_gains(show, frames, at, supply, max(ease_seconds * 2, 1))
+      for bulb, asked in asked_for(show, at, 0) {
+        if show.bulbs[bulb].supply != supply { continue }
+        got = frame.colors[bulb]
+        expect got.red <= asked.red and got.green <= asked.green and got.blue <= asked.blue
+        if not is_ever_over { expect got == asked }
+      }
+    }
+  }
+}
+
+fn check_gains(show: Show, frames: [Frame], at: Int, supply: Int, ease_frames: Int) {
+  gains = frames[at].gains[supply]
+  expect gains.is_sorted()  // What's less important is dimmed at least as much.
+  for tier, priority in layers.priorities(show) {
+    next = frames[(at + 1) % 12].gains[supply][tier]
+    expect (next - gains[tier]).abs() * ease_frames <= 10_000
+
+    // A tier is dimmed only near a frame that's over even with all below it switched off.
+    if gains[tier] == 10_000 { continue }
+    near = List.filled_by(2 * ease_frames - 1, step => (at + 13 - ease_frames + step) % 12)
+    expect near.any(other => is_over(show, supply, asked_for(show, other, priority)))
+  }
+}
