@@ -36,9 +36,11 @@ pub data Sweep { period: F64, width: F64, extent: F64 }
 // How brightly a pattern lights a bulb, from 0 to 1, and how far round the palette its color is.
 data Shade { level: F64, turn: Int }
 
+pub fn Effect.is_playing(self, seconds: F64) -> Bool { @start <= seconds < @end }
+
 // Adds this effect's light to `colors`, which has one for each bulb of the show.
 pub fn Effect.paint(self, seconds: F64, edit colors: List<Color>) {
-  if seconds < @start or seconds >= @end { return }
+  if not @is_playing(seconds) { return }
   strength = @brightness * @fade_level(seconds)
   for at, target in @targets {
     shade = match @pattern {

@@ -5,7 +5,9 @@
 import cli
 import io
 import system
+import ./playback { play }
 import ./reader
+import ./report
 import ./show { Show }
 import ./statement { Mistake }
 import ./tables
@@ -14,6 +16,8 @@ import ./tables
 data Options { command: Command }
 
 type Command =
+  | table(show: cli.FileOrDash, Output)  // list each bulb's color in each frame, as CSV
+  | power(show: cli.FileOrDash, Output)  // say what each supply draws, and what's dimmed
   | bulbs(show: cli.FileOrDash, Output)  // list where each bulb is, as CSV
 
 data Output {
@@ -46,15 +50,19 @@ fn read_input(file: cli.FileOrDash, output: Output) -> List<u8> {
 }
 
 fn run(command: Command) {
-  match command {
-    :bulbs(file, output) => {
-      show = load(file, output)
-      io.save_or_print(output.out?.path(), add => tables.write_positions(show, add))
-    }
+  (file, output) = match command {
+    :table(show, options) | :power(show, options) | :bulbs(show, options) => (show, options)
   }
+
+  show = load(file, output)
+  io.save_or_print(output.out?.path(), add => match command {
+    :table(_, _) => tables.write_colors(show, play(show), add)
+    :power(_, _) => add(report.describe(show, play(show)))
+    :bulbs(_, _) => tables.write_positions(show, add)
+  })
 }
 
-fn report(exit_code: u8, message: Str) -> u8 {
+fn complain(exit_code: u8, message: Str) -> u8 {
   io.report(exit_code, "lights: {system.unquoted_line(message)}")
 }
 
@@ -62,8 +70,8 @@ fn main() -> u8 {
   options = cli.read<Options>("lights") catch e { return cli.report(e) }
   run(options.command) catch e {
     return match e {
-      Failure(failure) => report(failure.exit_code, failure.message)
-      io.Error(reason) => report(3, "can't write the output: {reason}")
+      Failure(failure) => complain(failure.exit_code, failure.message)
+      io.Error(reason) => complain(3, "can't write the output: {reason}")
     }
   }
 

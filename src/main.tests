@@ -2,10 +2,13 @@
 import server/scenarios { CommandResult, read_file, run_command, start_command, write_file }
 
 const porch = """
-  supply plug watts=1.5
+  supply plug watts=1.065
   hook left at=0,2,0
   hook right at=4,2,0
   string eaves hooks=left,right sag=0.5 supply=plug bulbs=3 watts=0.765
+  show length=1.5 fps=2 ease=0
+  glow base color=#0000c8,#00c800
+  glow flash color=#ff0000 start=0.5 end=1 priority=1
   """
 
 fn with_porch(scene: fn()) {
@@ -26,6 +29,44 @@ test "bulbs are listed from a file or standard input, and printed or saved" with
     expect run_command("bulbs -", input: porch) == CommandResult { stdout: positions }
     expect run_command("bulbs porch -o saved") == CommandResult {}
     expect read_file("saved") == positions
+  })
+}
+
+test "the table has each bulb's color in each frame" with scenarios {
+  expected = """
+    frame,seconds,bulb,string,red,green,blue
+    0,0.000,0,eaves,0,0,200
+    0,0.000,1,eaves,0,200,0
+    0,0.000,2,eaves,0,0,200
+    1,0.500,0,eaves,255,0,100
+    1,0.500,1,eaves,255,100,0
+    1,0.500,2,eaves,255,0,100
+    2,1.000,0,eaves,0,0,200
+    2,1.000,1,eaves,0,200,0
+    2,1.000,2,eaves,0,0,200
+
+    """
+  with_porch(() => {
+    expect run_command("table porch") == CommandResult { stdout: expected }
+  })
+}
+
+test "the power report says what's over, and what gives way" with scenarios {
+  expected = """
+    3 bulbs, 3 frames at 2 fps
+
+    Supply plug, limit 1.065 W
+      eaves has 3 bulbs on 4.16 m of wire, and its lowest is 1.50 m up.
+      The show asks for up to 1.365 W, at 0.50 s, and is over the limit on 1 frame.
+      After dimming it draws up to 1.065 W.
+      base dims to 50%.
+      flash isn't dimmed.
+
+    """
+  with_porch(() => {
+    expect run_command("power porch") == CommandResult { stdout: expected }
+    expect run_command("power -", input: porch.replace("1.065", "1.365")).stdout
+      .ends_with("  The show draws up to 1.365 W, at 0.50 s, so nothing is dimmed.\n")
   })
 }
 

@@ -1,6 +1,21 @@
 // The CSV tables. No cell needs quotes, since each is a number or a plain name.
 import io
+import ./playback { Frame }
 import ./show { Show }
+
+// Writes a row for each bulb in each frame, in wiring order, that gives its color.
+pub fn write_colors(show: Show, frames: [Frame], add: fn([u8]) fails io.Error) {
+  add("frame,seconds,bulb,string,red,green,blue\n")
+  for number, frame in frames {
+    when = "{number},{show.timing.seconds_at(number).to_fixed(3)}"
+    for string in show.strings {
+      for bulb in string.first_bulb..string.first_bulb + string.bulb_count {
+        color = frame.colors[bulb]
+        add("{when},{bulb},{string.name},{color.red},{color.green},{color.blue}\n")
+      }
+    }
+  }
+}
 
 // Writes a row for each bulb, in wiring order, that says where it is.
 pub fn write_positions(show: Show, add: fn([u8]) fails io.Error) {

@@ -1,0 +1,69 @@
+// Says in words what each supply feeds, what it draws, and which effects are dimmed for it.
+import ./effects { Effect }
+import ./layers { Gain, full_gain, priorities }
+import ./meter { Readings, peak_frame }
+import ./playback { Frame }
+import ./power { watts_text }
+import ./show { LightString, Show }
+
+pub fn describe(show: Show, frames: [Frame]) -> Text {
+  var text = "{show.bulbs.size.with_noun("bulb", "bulbs")}, "
+  text += "{frames.size.with_noun("frame", "frames")} at {show.timing.fps} fps\n"
+  for index, readings in meter.measure(show, frames) {
+    supply = show.supplies[index]
+    text += "\nSupply {supply.name}, limit {watts_text(power.budget(supply))}\n"
+    for string in show.strings {
+      if show.bulbs[string.first_bulb].supply == index { text += describe_string(show, string) }
+    }
+
+    text += describe_power(show, frames, index, readings)
+  }
+
+  text
+}
+
+fn describe_string(show: Show, string: LightString) -> Text {
+  lowest = show.bulbs_of(string).min_by(bulb => bulb.position.y) else panic("a string has bulbs")
+  height = lowest.position.y.round_to(2)
+  place = "{height.abs().to_fixed(2)} m {if height < 0 { "below the ground" } else { "up" }}"
+  bulbs = string.bulb_count.with_noun("bulb", "bulbs")
+  wire = string.wire.length().to_fixed(2)
+  "  {string.name} has {bulbs} on {wire} m of wire, and its lowest is {place}.\n"
+}
+
+fn describe_power(show: Show, frames: [Frame], supply: Size, readings: Readings) -> Text {
+  worst = peak_frame(readings.asked)
+  peak = "{watts_text(readings.asked[worst])}, at {show.timing.seconds_at(worst).to_fixed(2)} s"
+  over = readings.asked.count(asked => asked > power.budget(show.supplies[supply]))
+  if over == 0 {
+    return "  The show draws up to {peak}, so nothing is dimmed.\n"
+  }
+
+  var text = "  The show asks for up to {peak}, "
+  text += "and is over the limit on {over.with_noun("frame", "frames")}.\n"
+  text += "  After dimming it draws up to {watts_text(readings.drawn[peak_frame(readings.drawn)])}.\n"
+  for effect in show.effects {
+    if not effect.targets.any(target => show.bulbs[target.bulb].supply == supply) { continue }
+    gain = lowest_gain(show, frames, supply, effect)
+    text += if gain == full_gain {
+      "  {effect.name} isn't dimmed.\n"
+    } else {
+      "  {effect.name} dims to {gain * 100 / full_gain}%.\n"
+    }
+  }
+
+  text
+}
+
+// Only the frames in which the effect plays count.
+fn lowest_gain(show: Show, frames: [Frame], supply: Size, effect: Effect) -> Gain {
+  tier = priorities(show).find(effect.priority) else panic("every priority has a tier")
+  var lowest: Gain = full_gain
+  for number, frame in frames {
+    if effect.is_playing(show.timing.seconds_at(number)) {
+      lowest = min(lowest, frame.gains[supply][tier])
+    }
+  }
+
+  lowest
+}
