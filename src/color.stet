@@ -32,6 +32,8 @@ fn from_code(code: Int) -> Color {
   Color { red: u8.wrap(code >> 16), green: u8.wrap(code >> 8), blue: u8.wrap(code) }
 }
 
+pub fn Color.hex(self) -> Text { "#{((Int(@red) << 16) | (Int(@green) << 8) | @blue).hex(6)}" }
+
 // Light adds up, until an LED is fully on.
 pub fn Color.plus(self, other: Color) -> Color {
   Color {
@@ -53,3 +55,5 @@ fn scaled(value: u8, level: F64) -> u8 {
 expect Color.parse("#FF8000") == Color { red: 255, green: 128, blue: 0 }
 expect Color.parse("white") == Color { red: 255, green: 255, blue: 255 }
 expect ["", "#fff", "ff8000", "#+f8000", "mauve"].all(text => Color.parse(text) is none)
+
+test "a color reads back from its hex" (color: Color) { expect Color.parse(color.hex()) == color }

@@ -5,6 +5,7 @@
 import cli
 import io
 import system
+import ./picture
 import ./playback { play }
 import ./reader
 import ./report
@@ -16,6 +17,7 @@ import ./tables
 data Options { command: Command }
 
 type Command =
+  | svg(show: cli.FileOrDash, Output)    // draw the show, as an animated SVG
   | table(show: cli.FileOrDash, Output)  // list each bulb's color in each frame, as CSV
   | power(show: cli.FileOrDash, Output)  // say what each supply draws, and what's dimmed
   | bulbs(show: cli.FileOrDash, Output)  // list where each bulb is, as CSV
@@ -51,11 +53,13 @@ fn read_input(file: cli.FileOrDash, output: Output) -> List<u8> {
 
 fn run(command: Command) {
   (file, output) = match command {
-    :table(show, options) | :power(show, options) | :bulbs(show, options) => (show, options)
+    :svg(show, options) | :table(show, options) | :power(show, options) | :bulbs(show, options) =>
+      (show, options)
   }
 
   show = load(file, output)
   io.save_or_print(output.out?.path(), add => match command {
+    :svg(_, _) => picture.write_svg(show, play(show), add)
     :table(_, _) => tables.write_colors(show, play(show), add)
     :power(_, _) => add(report.describe(show, play(show)))
     :bulbs(_, _) => tables.write_positions(show, add)

@@ -51,6 +51,19 @@ test "the table has each bulb's color in each frame" with scenarios {
   })
 }
 
+test "the picture steps each bulb through the table's colors" with scenarios {
+  with_porch(() => {
+    circles = run_command("svg porch").stdout
+      .lines()
+      .filter(line => line.starts_with("<circle"))
+      .map(line => Text(line))
+    expect circles.size == 3
+    expect circles[0].contains(`dur="1.5s" values="#0000c8;#ff0064;#0000c8"`)
+    expect circles[1].contains(`dur="1.5s" values="#00c800;#ff6400;#00c800"`)
+    expect circles[1].contains(`fill="#ff6400"`)  // A still viewer gets the brightest frame.
+  })
+}
+
 test "the power report says what's over, and what gives way" with scenarios {
   expected = """
     3 bulbs, 3 frames at 2 fps

@@ -1,0 +1,55 @@
+// The animated SVG. It needs no script: each bulb is a circle that steps through its colors.
+import io
+import ./playback { Frame }
+import ./scenery
+import ./show { Show }
+import ./view { View, is_hidden }
+
+// The bulbs' layer is screened over the scene, so a black bulb adds nothing. One filter gives them
+// all a halo and a wide spill of light. It spreads in two stages, since amplifying one wide blur
+// shows bands.
+const glow_filter = """
+  <filter id="glow" filterUnits="userSpaceOnUse" x="0" y="0" width="100%" height="100%" color-interpolation-filters="sRGB">
+  <feGaussianBlur in="SourceGraphic" stdDeviation="4.5" result="blur"/>
+  <feComposite in="blur" in2="SourceGraphic" operator="arithmetic" k2="4.5" k3="0.3" result="halo"/>
+  <feGaussianBlur in="halo" stdDeviation="26" result="spill"/>
+  <feComposite in="spill" in2="halo" operator="arithmetic" k2="1.7" k3="0.75" result="around"/>
+  <feComposite in="around" in2="SourceGraphic" operator="arithmetic" k2="1" k3="1"/>
+  </filter>
+
+  """
+
+// This is written a bulb at a time, since the whole of it can be very large.
+pub fn write_svg(show: Show, frames: [Frame], add: fn([u8]) fails io.Error) {
+  scene = scenery.view_of(show)
+  add(`<svg xmlns="http://www.w3.org/2000/svg" `)
+  add("viewBox=\"0 0 {view.width} {scene.height}\">\n<title>String lights preview</title>\n")
+  add(glow_filter)
+  add(scenery.draw(show, scene).xml())
+  add("\n<g filter=\"url(#glow)\" style=\"mix-blend-mode:screen\">\n")
+  poster = brightest(frames)
+  for bulb in 0..show.bulbs.size { add(bulb_element(show, frames, scene, bulb, poster)) }
+  add("</g>\n</svg>\n")
+}
+
+// A viewer that can't animate shows this frame.
+fn brightest(frames: [Frame]) -> Size {
+  frames.find_max_by(frame => frame.colors.sum(each => Int(each.red) + each.green + each.blue))
+    else panic("a show has at least one frame")
+}
+
+fn bulb_element(show: Show, frames: [Frame], scene: View, bulb: Size, poster: Size) -> Text {
+  position = show.bulbs[bulb].position
+  spot = scene.spot(position)
+  still = frames[poster].colors[bulb]
+  var text = "<circle cx=\"{spot.x.round_to(1)}\" cy=\"{spot.y.round_to(1)}\""
+  text += " r=\"{scenery.bulb_radius(scene)}\" fill=\"{still.hex()}\""
+
+  // A little light gets round a trunk.
+  if is_hidden(position, show.trunks) { text += ` opacity="0.1"` }
+  if frames.all(frame => frame.colors[bulb] == still) { return text + "/>\n" }
+
+  values = frames.map(frame => frame.colors[bulb].hex()).join(";")
+  text += `><animate attributeName="fill" calcMode="discrete" repeatCount="indefinite"`
+  text + " dur=\"{show.timing.seconds().round_to(6)}s\" values=\"{values}\"/></circle>\n"
+}
