@@ -34,3 +34,22 @@ chase   candy   priority=2 color=red,green on=gable,eaves,rail-left,rail-right e
 chase   climb   priority=2 color=gold,orange on=birch-wrap,oak-wrap,swag end=8 fade=1 speed=5 spacing=7 tail=5
 sweep   aurora  priority=3 color=teal,purple start=7 end=12 period=2.5 width=7 toward=1,0.4,0
 sweep   finale  priority=4 color=white start=12 end=15.5 period=3.5 width=5 toward=0,1,0
+
+# The house is only a backdrop. Each piece is drawn over the ones before it.
+box   color=#1d2233 from=0.1,0,-2 to=5.9,2.9,0
+box   color=#3a1a20 from=2.1,0.45,0 to=3,2.4,0.03
+box   color=#4a3b24 from=0.3,1.3,0 to=1.3,2.3,0.03
+box   color=#4a3b24 from=3.9,1.3,0 to=4.9,2.3,0.03
+box   color=#1d2233 from=0.77,1.3,0 to=0.83,2.3,0.04
+box   color=#1d2233 from=4.37,1.3,0 to=4.43,2.3,0.04
+box   color=#23212b from=0,0,0 to=6,0.45,2
+box   color=#282631 from=2.2,0,2 to=3.8,0.3,2.4
+box   color=#282631 from=2.2,0,2.4 to=3.8,0.15,2.8
+box   color=#303648 from=0.1,1.3,1.9 to=2.2,1.38,2
+box   color=#303648 from=3.8,1.3,1.9 to=5.9,1.38,2
+box   color=#303648 from=0.03,0.45,1.86 to=0.17,2.9,2
+box   color=#303648 from=2.13,0.45,1.86 to=2.27,2.9,2
+box   color=#303648 from=3.73,0.45,1.86 to=3.87,2.9,2
+box   color=#303648 from=5.83,0.45,1.86 to=5.97,2.9,2
+panel color=#2b354f corners=3,4.5,2;6,2.9,2;6,2.9,-2;3,4.5,-2
+panel color=#1a1f2f corners=0,2.9,2;3,4.5,2;6,2.9,2

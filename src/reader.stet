@@ -3,7 +3,7 @@ import vectors { vec3 }
 import ./color { Color }
 import ./effects { Chase, Effect, Palette, Pattern, Sweep, Target, Twinkle }
 import ./power
-import ./show { Bulb, LightString, Show, Supply, Timing, Trunk }
+import ./show { Bulb, LightString, Panel, Show, Supply, Timing, Trunk }
 import ./statement { Mistake, Statement, largest, parse_all }
 import ./wire { Point, TooShort, Wire }
 
@@ -15,6 +15,8 @@ table Kind | pass: Int {
   supply   | 0
   hook     | 0
   trunk    | 0
+  panel    | 0
+  box      | 0
   string   | 1
   spiral   | 1
   glow     | 2
@@ -64,6 +66,8 @@ pub fn read_show(text: Str) -> Show {
       :supply => reader.add_supply(statement)
       :hook => reader.add_hook(statement)
       :trunk => reader.add_trunk(statement)
+      :panel => reader.add_panel(statement)
+      :box => reader.add_box(statement)
       :string => reader.add_string(statement)
       :spiral => reader.add_spiral(statement)
       :glow => reader.add_glow(statement)
@@ -138,6 +142,55 @@ fn Reader.add_trunk(edit self, statement: Statement) {
 
   @trunks.define(statement, trunk)
   @show.trunks.push(trunk)
+}
+
+fn Reader.add_panel(edit self, statement: Statement) {
+  statement.refuse_name()
+  statement.allow_only(["corners", "color"])
+  corners = statement.points("corners")
+  if corners.size < 3 {
+    fail statement.mistake("a panel needs at least three corners")
+  }
+
+  @show.panels.push(Panel { corners, color: parse_color(statement, statement.text("color")) })
+}
+
+// A box is the three of its faces that the picture shows, shaded so that they stand apart.
+fn Reader.add_box(edit self, statement: Statement) {
+  statement.refuse_name()
+  statement.allow_only(["from", "to", "color"])
+  (from, to) = (statement.point("from"), statement.point("to"))
+  (low, high) = (from.min(to), from.max(to))
+  front = parse_color(statement, statement.text("color"))
+  @show.panels.extend([
+    Panel {
+      corners: [
+        high,
+        vec3(high.x, low.y, high.z),
+        vec3(high.x, low.y, low.z),
+        vec3(high.x, high.y, low.z),
+      ],
+      color: front.at_level(0.6),
+    },
+    Panel {
+      corners: [
+        high,
+        vec3(high.x, high.y, low.z),
+        vec3(low.x, high.y, low.z),
+        vec3(low.x, high.y, high.z),
+      ],
+      color: front.plus(front.at_level(0.2)),
+    },
+    Panel {
+      corners: [
+        high,
+        vec3(low.x, high.y, high.z),
+        vec3(low.x, low.y, high.z),
+        vec3(high.x, low.y, high.z),
+      ],
+      color: front,
+    },
+  ])
 }
 
 fn Reader.add_string(edit self, statement: Statement) {

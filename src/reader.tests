@@ -102,3 +102,11 @@ test "a supply has to be able to feed its bulbs when they're dark" {
   expect mistake_in("string a hooks=left,right supply=plug bulbs=10 watts=1 idle=1.001")
     == "this supply's bulbs draw 10.01 W even when they're dark"
 }
+
+test "a box is three panels, whichever corners are given" {
+  corners = each("from=0,0,0 to=1,2,3", "from=1,0,3 to=0,2,0")
+  panels = read_show("{yard}\n{two_strings}\nbox {corners} color=#646464").panels
+  expect panels.map(panel => panel.color.red) == [60, 120, 100]
+  expect panels[2].corners == [vec3(1, 2, 3), vec3(0, 2, 3), vec3(0, 0, 3), vec3(1, 0, 3)]
+  expect mistake_in("panel corners=0,0,0;1,1,1 color=red") == "a panel needs at least three corners"
+}

@@ -1,14 +1,20 @@
-// The part of the picture that stays still: the night, the trunks, the wires and the unlit bulbs.
+// The part of the picture that stays still: the night, the house, the trees and the unlit strings.
 import markup
-import vectors { vec3 }
-import ./show { LightString, Show, Trunk }
+import random
+import vectors { vec2, vec3 }
+import ./show { LightString, Panel, Show, Trunk }
 import ./view { Spot, View, is_hidden, outline }
 import ./wire { Point }
 
 pub fn view_of(show: Show) -> View {
   var points = show.strings.flat_map(string => wire_points(string) + string.hooks)
   points.extend(show.bulbs.map(bulb => bulb.position))
-  for trunk in show.trunks { points.extend(outline(trunk)) }
+  for panel in show.panels { points.extend(panel.corners) }
+  for trunk in show.trunks {
+    points.extend(outline(trunk))
+    points.push(trunk.base + vec3(0, trunk.height * 1.4, 0))  // This leaves room for some branches.
+  }
+
   points.push(vec3(points[0].x, 0, points[0].z))  // The ground is always in view.
   View.around(points)
 }
@@ -18,25 +24,77 @@ pub fn bulb_radius(scene: View) -> F64 { (0.025 * scene.scale).clamp(1.8, 4).rou
 
 pub fn draw(show: Show, scene: View) -> Html {
   var parts: List<Html> = [night(scene)]
-  for trunk in show.trunks { parts.push(draw_trunk(trunk, scene)) }
+  for panel in show.panels { parts.push(draw_panel(panel, scene)) }
+  for trunk in show.trunks.sorted_by(each => each.base.z) { parts.push(draw_tree(trunk, scene)) }
   for string in show.strings { parts.push(draw_string(show, string, scene)) }
   Html.join(parts)
 }
 
 fn night(scene: View) -> Html {
-  horizon = scene.spot(vec3(0, 0, -1)).y.clamp(0, scene.height).round()
+  horizon = scene.spot(vec3(0, 0, -4)).y.clamp(0, scene.height).round()
+  var rng = random.new(1), stars = ""
+  for _ in 0..110 {
+    stars += "M{spot_text(vec2(rng.float() * view.width, rng.float() * horizon * 0.85))}h0"
+  }
+
   """
     <linearGradient id="sky" x2="0" y2="1"><stop stop-color="#04060f"/><stop offset="1" stop-color="#121a33"/></linearGradient>
-    <linearGradient id="ground" x2="0" y2="1"><stop stop-color="#1b2338"/><stop offset="1" stop-color="#0d1220"/></linearGradient>
-    <linearGradient id="bark"><stop stop-color="#120d0c"/><stop offset="0.55" stop-color="#30241e"/><stop offset="1" stop-color="#17110f"/></linearGradient>
+    <linearGradient id="ground" x2="0" y2="1"><stop stop-color="#161e36"/><stop offset="0.5" stop-color="#232d47"/><stop offset="1" stop-color="#131a2c"/></linearGradient>
+    <linearGradient id="bark"><stop stop-color="#171212"/><stop offset="0.55" stop-color="#241c1a"/><stop offset="1" stop-color="#171212"/></linearGradient>
     <rect width="{view.width}" height="{scene.height}" fill="url(#sky)"/>
+    <path d="{stars}" stroke="#5d6886" stroke-width="1.4" stroke-linecap="round"/>
     <rect y="{horizon}" width="{view.width}" height="{scene.height - horizon}" fill="url(#ground)"/>
 
     """
 }
 
-fn draw_trunk(trunk: Trunk, scene: View) -> Html {
-  "<polygon points='{points_text(outline(trunk), scene)}' fill='url(#bark)'/>\n"
+fn draw_panel(panel: Panel, scene: View) -> Html {
+  "<polygon points='{points_text(panel.corners, scene)}' fill='{panel.color.hex()}'/>\n"
+}
+
+// A trunk gets bare branches, which are made up but always the same for the same place.
+fn draw_tree(trunk: Trunk, scene: View) -> Html {
+  corners = outline(trunk)
+  girth = scene.spot(corners[1]).x - scene.spot(corners[0]).x
+  top = scene.spot(trunk.base + vec3(0, trunk.height, 0))
+  var rng = random.new(trunk.base.x.bits()), branches = List<Html>()
+  for side in [-1.0, 0, 1] {
+    branch = Branch {
+      from: top + vec2(side * girth * 0.27, 0),
+      lean: side * 0.5,
+      length: trunk.height * scene.scale * 0.2,
+      girth: girth * 0.46,
+    }
+
+    branch.grow(5, edit rng, edit branches)
+  }
+
+  foot = scene.spot(trunk.base)
+  """
+    <g stroke="#1c1616" stroke-linecap="round">{branches}</g>
+    <ellipse cx="{foot.x.round_to(1)}" cy="{foot.y.round_to(1)}" rx="{(girth / 2).round_to(1)}" ry="{(girth / 10).round_to(1)}" fill="url(#bark)"/>
+    <polygon points="{points_text(corners, scene)}" fill="url(#bark)"/>
+
+    """
+}
+
+// `lean` is in radians from upright, and the rest are in pixels.
+data Branch { from: Spot, lean: F64, length: F64, girth: F64 }
+
+fn Branch.grow(self, forks: Int, edit rng: random.Rng, edit lines: List<Html>) {
+  tip = @from + vec2(@lean.sin(), -@lean.cos()) * @length
+  lines.push("<path d='M{spot_text(@from)}L{spot_text(tip)}' stroke-width='{@girth.round_to(1)}'/>")
+  if forks == 0 { return }
+  for side in [-1.0, 1] {
+    twig = Branch {
+      from: tip,
+      lean: @lean + side * (0.15 + 0.4 * rng.float()),
+      length: @length * (0.55 + 0.3 * rng.float()),
+      girth: @girth * 0.6,
+    }
+
+    twig.grow(forks - 1, edit rng, edit lines)
+  }
 }
 
 fn draw_string(show: Show, string: LightString, scene: View) -> Html {

@@ -1,4 +1,5 @@
 // A show, as its file describes it, with every bulb located.
+import ./color { Color }
 import ./effects { Effect }
 import ./wire { Point, Wire }
 
@@ -8,6 +9,7 @@ pub data Show {
   timing: Timing = Timing {},
   supplies: List<Supply> = [],
   trunks: List<Trunk> = [],
+  panels: List<Panel> = [],
   strings: List<LightString> = [],
   bulbs: List<Bulb> = [],  // In wiring order: string by string, each from its start.
   effects: List<Effect> = [],
@@ -28,6 +30,9 @@ pub fn Timing.seconds(self) -> F64 { @seconds_at(@frames) }
 pub data Supply { name: Text, limit: Milliwatts }
 
 pub data Trunk { base: Point, radius: F64, height: F64 }
+
+// A flat piece of the house. It's only a backdrop for the picture.
+pub data Panel { corners: List<Point>, color: Color }
 
 pub data LightString {
   name: Text,

@@ -126,6 +126,10 @@ pub fn Statement.thousandths(self, key: Str, high: Int = largest, fallback: Int?
 
 pub fn Statement.point(self, key: Str) -> Point { @parse_point(key, @text(key)) }
 
+pub fn Statement.points(self, key: Str) -> List<Point> {
+  @text(key).split(';').list().map(text => @parse_point(key, text))
+}
+
 fn Statement.parse_point(self, key: Str, text: Str) -> Point {
   numbers = text.split(',').map(part => part.to_float())
   if numbers is [some(x), some(y), some(z)] and [x, y, z].all(number => number.abs() <= largest) {
