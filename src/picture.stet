@@ -1,5 +1,6 @@
 // The animated SVG. It needs no script: each bulb is a circle that steps through its colors.
 import io
+import ./chart
 import ./playback { Frame }
 import ./scenery
 import ./show { Show }
@@ -23,13 +24,17 @@ const glow_filter = """
 pub fn write_svg(show: Show, frames: [Frame], add: fn([u8]) fails io.Error) {
   scene = scenery.view_of(show)
   add(`<svg xmlns="http://www.w3.org/2000/svg" `)
-  add("viewBox=\"0 0 {view.width} {scene.height}\">\n<title>String lights preview</title>\n")
+  height = scene.height + chart.height(show)
+  add("viewBox=\"0 0 {view.width} {height}\">\n<title>String lights preview</title>\n")
   add(glow_filter)
   add(scenery.draw(show, scene).xml())
   add("\n<g filter=\"url(#glow)\" style=\"mix-blend-mode:screen\">\n")
   poster = brightest(frames)
   for bulb in 0..show.bulbs.size { add(bulb_element(show, frames, scene, bulb, poster)) }
-  add("</g>\n</svg>\n")
+  add("</g>\n")
+  add(chart.draw(show, frames, scene.height).xml())
+  add(chart.playhead(show, scene.height))
+  add("</svg>\n")
 }
 
 // A viewer that can't animate shows this frame.
@@ -38,6 +43,7 @@ fn brightest(frames: [Frame]) -> Size {
     else panic("a show has at least one frame")
 }
 
+// This is plain text, because Html takes no values in an <animate>. They're numbers and colors.
 fn bulb_element(show: Show, frames: [Frame], scene: View, bulb: Size, poster: Size) -> Text {
   position = show.bulbs[bulb].position
   spot = scene.spot(position)
@@ -51,5 +57,5 @@ fn bulb_element(show: Show, frames: [Frame], scene: View, bulb: Size, poster: Si
 
   values = frames.map(frame => frame.colors[bulb].hex()).join(";")
   text += `><animate attributeName="fill" calcMode="discrete" repeatCount="indefinite"`
-  text + " dur=\"{show.timing.seconds().round_to(6)}s\" values=\"{values}\"/></circle>\n"
+  text + " dur=\"{show.timing.seconds()}s\" values=\"{values}\"/></circle>\n"
 }
