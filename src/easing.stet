@@ -1,5 +1,5 @@
 // Turns the ceilings of single frames into gains that change gradually.
-import ./layers { Gain }
+import ./layers { Gain, full_gain }
 
 pub type Step = Gain where it >= 1
 
@@ -7,21 +7,36 @@ pub type Step = Gain where it >= 1
 // frame to the next. A show plays in a loop, so its first frame follows its last.
 pub fn ease(ceilings: [Gain], step: Step) -> List<Gain> {
   require ceilings.size > 0
+  claim result.size == ceilings.size
+  claim every at in 0..ceilings.size { result[at] <= ceilings[at] }
+  claim if every ceiling in ceilings { ceiling == full_gain } {
+    every gain in result { gain == full_gain }
+  }
+
+  claim every at in 1..result.size { (result[at] - result[at - 1]).abs() <= step }
+  claim (result[0] - result[result.size - 1]).abs() <= step
 
   var gains = copy ceilings
   last = gains.size - 1
 
   // Let go after each overload, and look ahead to the next one.
-  for at in 0..last { gains[at + 1] = min(gains[at + 1], gains[at] + step) }
-  for at in reverse 0..last { gains[at] = min(gains[at], gains[at + 1] + step) }
+  for at in 0..last {
+    invariant every done in 1..=at { gains[done] <= gains[done - 1] + step }
 
-  // Carry both over the loop's seam.
-  (at_start, at_end) = (gains[0], gains[last])
-  for at in 0..gains.size {
-    gains[at] = min(gains[at], min(at_end + step * (at + 1), at_start + step * (gains.size - at)))
+    gains[at + 1] = min(gains[at + 1], gains[at] + step)
   }
 
-  gains
+  for at in reverse 0..last {
+    invariant every each in 1..=last { gains[each] <= gains[each - 1] + step }
+    invariant every done in at + 1..=last { gains[done - 1] <= gains[done] + step }
+
+    gains[at] = min(gains[at], gains[at + 1] + step)
+  }
+
+  // Carry both over the loop's seam.
+  List.filled_by(gains.size, at => {
+    min(gains[at], min(gains[last] + step * (at + 1), gains[0] + step * (gains.size - at)))
+  })
 }
 
 test "dimming starts before an overload, and ends after it" {

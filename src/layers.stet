@@ -18,6 +18,8 @@ pub fn priorities(show: Show) -> List<Int> {
 
 // Returns a layer for each tier.
 pub fn layers_at(show: Show, frame: Size) -> List<Layer> {
+  claim result.size == priorities(show).size
+
   var layers = List<Layer>()
   for priority in priorities(show) {
     var layer = List.filled(show.bulbs.size, black)
@@ -33,15 +35,32 @@ pub fn layers_at(show: Show, frame: Size) -> List<Layer> {
 
 // Returns the color that the effects ask of a bulb.
 pub fn undimmed(layers: [Layer], bulb: Size) -> Color {
+  claim is_as_asked(result, layers, bulb)
+
   var sum = black
-  for layer in layers { sum = sum.plus(layer[bulb]) }
+  for tier, layer in layers {
+    invariant every led: Led {
+      value_of(sum, led) == min(total(layers, bulb, led, tier), 255)
+    }
+
+    sum = sum.plus(layer[bulb])
+  }
+
   sum
 }
 
 // Returns a bulb's color, when each layer is let through by its gain.
 pub fn blend(layers: [Layer], gains: [Gain], bulb: Size) -> Color {
+  claim result.red == blended(layers, gains, bulb, :red)
+  claim result.green == blended(layers, gains, bulb, :green)
+  claim result.blue == blended(layers, gains, bulb, :blue)
+
   var red = 0, green = 0, blue = 0
   for tier, layer in layers {
+    invariant red == weighted(layers, gains, bulb, :red, tier)
+    invariant green == weighted(layers, gains, bulb, :green, tier)
+    invariant blue == weighted(layers, gains, bulb, :blue, tier)
+
     red += gains[tier] * layer[bulb].red
     green += gains[tier] * layer[bulb].green
     blue += gains[tier] * layer[bulb].blue
@@ -50,7 +69,90 @@ pub fn blend(layers: [Layer], gains: [Gain], bulb: Size) -> Color {
   Color { red: channel(red), green: channel(green), blue: channel(blue) }
 }
 
-fn channel(total: Int) -> u8 { u8(min(total / full_gain, 255)) }
+fn channel(light: Int) -> u8 { u8(min(light / full_gain, 255)) }
+
+// The rest is for claims. It says what a bulb's LEDs get, one at a time.
+pub type Led = red | green | blue
+
+pub spec fn value_of(color: Color, led: Led) -> Int {
+  match led {
+    :red => color.red
+    :green => color.green
+    :blue => color.blue
+  }
+}
+
+pub spec fn painted(layers: [Layer], tier: Int, bulb: Int, led: Led) -> Int {
+  claim result >= 0
+
+  if 0 <= tier < layers.size and 0 <= bulb < layers[tier].size {
+    value_of(layers[tier][bulb], led)
+  } else {
+    0
+  }
+}
+
+// The light in the first few tiers.
+pub spec fn total(layers: [Layer], bulb: Int, led: Led, tiers: Int) -> Int {
+  claim result >= 0
+
+  if tiers <= 0 { return 0 }
+  total(layers, bulb, led, tiers - 1) + painted(layers, tiers - 1, bulb, led)
+}
+
+// The same, with each tier's light multiplied by its gain.
+pub spec fn weighted(layers: [Layer], gains: [Gain], bulb: Int, led: Led, tiers: Int) -> Int {
+  claim result >= 0
+
+  if tiers <= 0 { return 0 }
+  last = (gains.get(tiers - 1) else 0) * painted(layers, tiers - 1, bulb, led)
+  weighted(layers, gains, bulb, led, tiers - 1) + last
+}
+
+pub spec fn asked(layers: [Layer], bulb: Int, led: Led) -> Int {
+  min(total(layers, bulb, led, layers.size), 255)
+}
+
+pub spec fn is_as_asked(color: Color, layers: [Layer], bulb: Int) -> Bool {
+  color.red == asked(layers, bulb, :red)
+    and color.green == asked(layers, bulb, :green)
+    and color.blue == asked(layers, bulb, :blue)
+}
+
+pub spec fn blended(layers: [Layer], gains: [Gain], bulb: Int, led: Led) -> Int {
+  min(weighted(layers, gains, bulb, led, layers.size) / full_gain, 255)
+}
+
+pub spec fn is_full(gains: [Gain], tiers: Int) -> Bool {
+  gains.size == tiers and every gain in gains { gain == full_gain }
+}
+
+pub spec fn is_under(gains: [Gain], ceilings: [Gain]) -> Bool {
+  gains.size == ceilings.size and every tier in 0..gains.size { gains[tier] <= ceilings[tier] }
+}
+
+pub proof fn lower_gains_give_less(
+  layers: [Layer],
+  low: [Gain],
+  high: [Gain],
+  bulb: Int,
+  led: Led,
+  tiers: Int,
+) {
+  require is_under(low, high)
+  claim weighted(layers, low, bulb, led, tiers) <= weighted(layers, high, bulb, led, tiers)
+
+  if tiers > 0 {
+    lower_gains_give_less(layers, low, high, bulb, led, tiers - 1)
+  }
+}
+
+pub proof fn full_gains_give_all(layers: [Layer], gains: [Gain], bulb: Int, led: Led, tiers: Int) {
+  require is_full(gains, layers.size), tiers <= layers.size
+  claim weighted(layers, gains, bulb, led, tiers) == full_gain * total(layers, bulb, led, tiers)
+
+  if tiers > 0 { full_gains_give_all(layers, gains, bulb, led, tiers - 1) }
+}
 
 test "at full gain, a blend is the undimmed color" (colors: List<Color>) {
   layers: List<Layer> = colors.map(each => [each])

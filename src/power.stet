@@ -1,6 +1,6 @@
 // What bulbs draw from their supplies. A channel at 1 draws a 765th of a bulb's full power, so
 // power is counted in 765ths of a milliwatt, and no sum is ever rounded.
-import ./color { Color }
+import ./color { Color, black }
 import ./show { Bulb, Show, Supply }
 
 const per_milliwatt = 3 * 255
@@ -13,12 +13,28 @@ pub fn budget(supply: Supply) -> Int { supply.limit * per_milliwatt }
 
 // What a supply draws when the show's bulbs have these colors.
 pub fn draw(show: Show, supply: Size, colors: [Color]) -> Int {
+  claim result == load(show, supply, colors)
+
   var total = 0
   for at, bulb in show.bulbs {
     if bulb.supply == supply { total += bulb_draw(bulb, colors[at]) }
   }
 
   total
+}
+
+// For claims: what a supply draws, straight from the model in NOTES.md.
+pub spec fn load(show: Show, supply: Int, colors: [Color]) -> Int {
+  range_list(0, show.bulbs.size).sum(at => {
+    color = colors.get(at) else black
+    share(show, supply, at, color.red + color.green + color.blue)
+  })
+}
+
+// For claims: what one bulb takes from a supply, when its channels add up to `channels`.
+pub spec fn share(show: Show, supply: Int, at: Int, channels: Int) -> Int {
+  bulb = show.bulbs.get(at) else return 0
+  if bulb.supply == supply { 765 * bulb.idle + channels * bulb.full } else { 0 }
 }
 
 // What a supply draws when every bulb is dark. No dimming can get below this.
