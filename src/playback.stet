@@ -1,8 +1,14 @@
 // Plays a whole show, dimmed to fit its supplies.
-import ./ceilings { find_ceilings }
+import ./ceilings {
+  asked_load, blended_load, find_ceilings, is_safe, is_within, lower_gains_draw_less,
+}
 import ./color { Color }
 import ./easing { ease }
-import ./layers { Gain, blend, full_gain, layers_at }
+import ./layers {
+  Gain, Layer, blend, full_gain, full_gains_give_all, is_as_asked, is_full, is_under, layers_at,
+  priorities,
+}
+import ./power { load }
 import ./show { Show }
 
 // Has a gain for each supply, and within that for each tier.
@@ -16,33 +22,148 @@ pub data Frame {
 // The layers are painted twice, once to look ahead and once to play, since keeping them for every
 // frame would take several times the memory of the result.
 pub fn play(show: Show) -> List<Frame> {
-  var plan = List<Gains>()
-  for frame in 0..show.timing.frames { plan.push(ceilings_at(show, frame)) }
-  for supply in 0..show.supplies.size {
-    for tier in 0..plan[0][supply].size {
-      ease_tier(edit plan, supply, tier, full_gain.ceil_div(show.timing.ease_frames))
+  // Every bulb has exactly one color in every frame.
+  claim result.size == show.timing.frames
+  claim every frame in result { frame.colors.size == show.bulbs.size }
+
+  // No supply exceeds its limit on any frame.
+  claim every frame in result, supply in 0..show.supplies.size {
+    load(show, supply, frame.colors) <= 765 * show.supplies[supply].limit
+  }
+
+  // The bulbs on a supply that stays within its limit throughout are never dimmed.
+  claim every supply in 0..show.supplies.size {
+    if every frame in 0..show.timing.frames {
+      asked_load(show, supply, layers_at(show, frame)) <= 765 * show.supplies[supply].limit
+    } {
+      every frame in 0..show.timing.frames, bulb in 0..show.bulbs.size {
+        if show.bulbs[bulb].supply == supply {
+          is_as_asked(result[frame].colors[bulb], layers_at(show, frame), bulb)
+        }
+      }
     }
   }
 
+  // No gain jumps, even from the last frame to the first.
+  claim every supply in 0..show.supplies.size, tier in 0..priorities(
+    show
+  ).size, frame in 0..result.size {
+    before = result[if frame == 0 { result.size - 1 } else { frame - 1 }]
+    change = result[frame].gains[supply][tier] - before.gains[supply][tier]
+    change.abs() <= full_gain.ceil_div(show.timing.ease_frames)
+  }
+
+  var limits = List<Gains>()
+  for frame in 0..show.timing.frames {
+    invariant limits.size == frame
+    invariant every done in 0..frame { are_ceilings(show, layers_at(show, done), limits[done]) }
+
+    limits.push(ceilings_of(show, layers_at(show, frame)))
+  }
+
+  plan = ease_all(
+    limits,
+    show.supplies.size,
+    priorities(show).size,
+    full_gain.ceil_div(show.timing.ease_frames),
+  )
   var frames = List<Frame>()
   for frame, gains in plan {
-    frames.push(Frame { colors: colors_at(show, frame, gains), gains })
+    invariant frames.size == frame
+    invariant every done in 0..frame { frames[done].gains == plan[done] }
+    invariant every done in 0..frame {
+      is_rendered(show, layers_at(show, done), plan[done], frames[done].colors)
+    }
+
+    layers = layers_at(show, frame)
+    frames.push(Frame { colors: render(show, layers, gains), gains })
+  }
+
+  prove every frame in 0..frames.size, supply in 0..show.supplies.size {
+    load(show, supply, frames[frame].colors) <= 765 * show.supplies[supply].limit
+  } by {
+    lower_gains_draw_less(
+      show,
+      supply,
+      layers_at(show, frame),
+      plan[frame][supply],
+      limits[frame][supply],
+    )
   }
 
   frames
 }
 
-fn ceilings_at(show: Show, frame: Size) -> Gains {
-  layers = layers_at(show, frame)
+fn ceilings_of(show: Show, layers: [Layer]) -> Gains {
+  claim are_ceilings(show, layers, result)
+
   List.filled_by(show.supplies.size, supply => find_ceilings(show, supply, layers))
 }
 
-fn ease_tier(edit plan: List<Gains>, supply: Size, tier: Size, step: easing.Step) {
-  eased = ease(plan.map(gains => gains[supply][tier]), step)
-  for frame, gain in eased { plan[frame][supply][tier] = gain }
+// Eases each tier of each supply by itself.
+fn ease_all(limits: [Gains], supplies: Size, tiers: Size, step: easing.Step) -> List<Gains> {
+  proved require every gains in limits {
+    gains.size == supplies and every each in gains { each.size == tiers }
+  }
+
+  claim result.size == limits.size
+  claim every gains in result { gains.size == supplies }
+  claim every frame in 0..limits.size, supply in 0..supplies {
+    is_under(result[frame][supply], limits[frame][supply])
+  }
+
+  claim every supply in 0..supplies {
+    if every gains in limits { is_full(gains[supply], tiers) } {
+      every gains in result { is_full(gains[supply], tiers) }
+    }
+  }
+
+  claim every supply in 0..supplies, tier in 0..tiers, frame in 0..result.size {
+    before = result[if frame == 0 { result.size - 1 } else { frame - 1 }]
+    (result[frame][supply][tier] - before[supply][tier]).abs() <= step
+  }
+
+  tracks = List.filled_by(supplies, supply => {
+    List.filled_by(tiers, tier => ease(limits.map(gains => gains[supply][tier]), step))
+  })
+
+  List.filled_by(limits.size, frame => tracks.map(by_tier => by_tier.map(track => track[frame])))
 }
 
-fn colors_at(show: Show, frame: Size, gains: Gains) -> List<Color> {
-  layers = layers_at(show, frame)
-  List.filled_by(show.bulbs.size, at => blend(layers, gains[show.bulbs[at].supply], at))
+fn render(show: Show, layers: [Layer], gains: Gains) -> List<Color> {
+  claim is_rendered(show, layers, gains, result)
+
+  colors = List.filled_by(show.bulbs.size, at => blend(layers, gains[show.bulbs[at].supply], at))
+  prove every supply in 0..gains.size, bulb in 0..colors.size {
+    if show.bulbs[bulb].supply == supply and is_full(gains[supply], layers.size) {
+      is_as_asked(colors[bulb], layers, bulb)
+    }
+  } by {
+    full_gains_give_all(layers, gains[supply], bulb, :red, layers.size)
+    full_gains_give_all(layers, gains[supply], bulb, :green, layers.size)
+    full_gains_give_all(layers, gains[supply], bulb, :blue, layers.size)
+  }
+
+  colors
+}
+
+spec fn are_ceilings(show: Show, layers: [Layer], gains: Gains) -> Bool {
+  gains.size == show.supplies.size and every supply in 0..gains.size {
+    gains[supply].size == layers.size
+      and is_safe(show, supply, layers, gains[supply])
+      and if is_within(show, supply, asked_load(show, supply, layers)) {
+        is_full(gains[supply], layers.size)
+      }
+  }
+}
+
+spec fn is_rendered(show: Show, layers: [Layer], gains: Gains, colors: [Color]) -> Bool {
+  colors.size == show.bulbs.size and every supply in 0..gains.size {
+    load(show, supply, colors) == blended_load(show, supply, layers, gains[supply])
+      and every bulb in 0..colors.size {
+        if show.bulbs[bulb].supply == supply and is_full(gains[supply], layers.size) {
+          is_as_asked(colors[bulb], layers, bulb)
+        }
+      }
+  }
 }
