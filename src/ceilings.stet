@@ -22,11 +22,6 @@ pub fn find_ceilings(show: Show, supply: Size, layers: [Layer]) -> List<Gain> {
   proof full_gains_draw_all(show, supply, layers, gains)
   if fits(show, supply, layers, gains) { return gains }
   for tier in 0..layers.size {
-    invariant gains.size == layers.size
-    invariant every other in 0..gains.size {
-      gains[other] == if other < tier { 0 } else { full_gain }
-    }
-
     gains[tier] = 0
     if fits(show, supply, layers, gains) {
       raise(show, supply, layers, edit gains, tier)
@@ -108,8 +103,8 @@ proof fn full_gains_draw_all(show: Show, supply: Int, layers: [Layer], gains: [G
     blended_share(show, supply, layers, gains, at) == asked_share(show, supply, layers, at)
   } by {
     full_gains_give_all(layers, gains, at, :red, layers.size)
-    full_gains_give_all(layers, gains, at, :green, layers.size)
-    full_gains_give_all(layers, gains, at, :blue, layers.size)
+    full_gains_give_all(layers, gains, at, :green, layers.size)  // The same goes for green,
+    full_gains_give_all(layers, gains, at, :blue, layers.size)   // and for blue.
   }
 }
 

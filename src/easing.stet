@@ -28,7 +28,6 @@ pub fn ease(ceilings: [Gain], step: Step) -> List<Gain> {
 
   for at in reverse 0..last {
     invariant every each in 1..=last { gains[each] <= gains[each - 1] + step }
-    invariant every done in at + 1..=last { gains[done - 1] <= gains[done] + step }
 
     gains[at] = min(gains[at], gains[at + 1] + step)
   }

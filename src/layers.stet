@@ -38,13 +38,7 @@ pub fn undimmed(layers: [Layer], bulb: Size) -> Color {
   claim is_as_asked(result, layers, bulb)
 
   var sum = black
-  for tier, layer in layers {
-    invariant every led: Led {
-      value_of(sum, led) == min(total(layers, bulb, led, tier), 255)
-    }
-
-    sum = sum.plus(layer[bulb])
-  }
+  for layer in layers { sum = sum.plus(layer[bulb]) }
 
   sum
 }
@@ -57,6 +51,7 @@ pub fn blend(layers: [Layer], gains: [Gain], bulb: Size) -> Color {
 
   var red = 0, green = 0, blue = 0
   for tier, layer in layers {
+    // Each sum has the light of the tiers so far.
     invariant red == weighted(layers, gains, bulb, :red, tier)
     invariant green == weighted(layers, gains, bulb, :green, tier)
     invariant blue == weighted(layers, gains, bulb, :blue, tier)

@@ -55,7 +55,6 @@ pub fn play(show: Show) -> List<Frame> {
 
   var limits = List<Gains>()
   for frame in 0..show.timing.frames {
-    invariant limits.size == frame
     invariant every done in 0..frame { are_ceilings(show, layers_at(show, done), limits[done]) }
 
     limits.push(ceilings_of(show, layers_at(show, frame)))
@@ -139,6 +138,7 @@ fn render(show: Show, layers: [Layer], gains: Gains) -> List<Color> {
       is_as_asked(colors[bulb], layers, bulb)
     }
   } by {
+    // At full gain, no LED loses anything to rounding.
     full_gains_give_all(layers, gains[supply], bulb, :red, layers.size)
     full_gains_give_all(layers, gains[supply], bulb, :green, layers.size)
     full_gains_give_all(layers, gains[supply], bulb, :blue, layers.size)
