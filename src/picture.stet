@@ -23,7 +23,7 @@ const glow_filter = """
 // This is written a bulb at a time, since the whole of it can be very large.
 pub fn write_svg(show: Show, frames: [Frame], add: fn([u8]) fails io.Error) {
   scene = scenery.view_of(show)
-  add(`<svg xmlns="http://www.w3.org/2000/svg" `)
+  add(`<svg xmlns="http://www.w3.org/2000/svg" style="background:#04060f" `)
   height = scene.height + chart.height(show)
   add("viewBox=\"0 0 {view.width} {height}\">\n<title>String lights preview</title>\n")
   add(glow_filter)

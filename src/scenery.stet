@@ -27,7 +27,9 @@ pub fn draw(show: Show, scene: View) -> Html {
   for panel in show.panels { parts.push(draw_panel(panel, scene)) }
   for trunk in show.trunks.sorted_by(each => each.base.z) { parts.push(draw_tree(trunk, scene)) }
   for string in show.strings { parts.push(draw_string(show, string, scene)) }
-  Html.join(parts)
+
+  // An inner <svg> clips the branches, which would otherwise spill into a window's margins.
+  "<svg width='{view.width}' height='{scene.height}'>\n{parts}</svg>"
 }
 
 fn night(scene: View) -> Html {
