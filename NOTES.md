@@ -12,7 +12,31 @@
 1. Every bulb has exactly one whole-number color in every frame, listed in wiring order.
 2. No supply is asked for more than its limit, on any frame.
 3. If a supply stays within its limit all through the show, its bulbs are never dimmed.
-4. My less important effects give way first, and nothing is dimmed more than it has to be.
-5. Dimming never jumps: it starts before the overload, and lets go gradually after it.
+4. My less important effects give way first, and no further than a nearby overload calls for.
+5. Dimming never jumps, unless I set `ease=0`: it starts before an overload, and lets go gradually.
 6. The bulbs are where the real ones would hang, evenly spaced along the wire.
 7. The picture shows the same colors as the table.
+
+## Other rules
+- A show loops, so an overload at its start is eased into from its end, and the other way round.
+- During a ramp, a higher priority can start to dim before a lower one is quite dark. It's never
+  dimmed more than the lower one.
+- Dimming has 10,000 levels, and a ramp moves a whole number of them in each frame. That's rounded
+  up, so a ramp of hundreds of frames is a little quicker than `ease`, and none exceeds 10,000 frames.
+- A draw that equals the limit is within it. The report rounds watts up to the milliwatt.
+- A show's length is rounded up to whole frames. Frames and bulbs are numbered from 0.
+- An effect plays in the frames from its start until just before its end, so one that falls between
+  two frames isn't seen. It may end after the show does, but not start there.
+- A chase treats its strings as joined end to end, in the order that `on` lists them.
+- A list of colors goes by bulb in a glow, by comet in a chase, by pass in a sweep, and at random in
+  a twinkle. A twinkle's default seed is its position among the effects, so output always repeats.
+- A string with a `length` shares its slack among its spans in proportion to their lengths, and is
+  refused if it can't reach. A string with one bulb has it in the middle.
+- Wires pass through the ground and the house. The report gives the height of each string's lowest bulb.
+- In the picture, only trunks hide bulbs. A viewer that can't animate shows the brightest frame.
+- A name starts with a letter, and has only letters, digits, - and _. Anything printable outside
+  ASCII counts as a letter.
+- So that the arithmetic can't overflow, numbers are within a million of zero, and a bulb draws at
+  most 1,000 W. `fps` is at most 1,000. Watts, `ease` and the show's length have at most three
+  decimal places. Sizes and periods are at least 0.001.
+- An unknown setting is a mistake, and `--out` may not be the show's own file.
