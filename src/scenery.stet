@@ -12,7 +12,7 @@ pub fn view_of(show: Show) -> View {
   for panel in show.panels { points.extend(panel.corners) }
   for trunk in show.trunks {
     points.extend(outline(trunk))
-    points.push(trunk.base + vec3(0, trunk.height * 1.4, 0))  // This leaves room for some branches.
+    points.push(trunk.base + vec3(0, trunk.height * 1.6, 0))  // This leaves room for the branches.
   }
 
   points.push(vec3(points[0].x, 0, points[0].z))  // The ground is always in view.
