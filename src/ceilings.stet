@@ -1,7 +1,7 @@
 // How far each tier has to be dimmed for one frame to fit one supply.
 import ./layers {
   Gain, Layer, asked, blend, blended, full_gain, is_full, is_under, full_gains_give_all,
-  lower_gains_give_less,
+  lower_gains_give_less, painted,
 }
 import ./power
 import ./show { Show }
@@ -14,8 +14,12 @@ pub fn find_ceilings(show: Show, supply: Size, layers: [Layer]) -> List<Gain> {
     is_full(result, layers.size)
   }
 
+  claim every tier in 0..result.size {
+    if result[tier] < full_gain { gives_light(show, supply, layers, tier) }
+  }
+
   claim every tier in 0..result.size, lower in 0..tier {
-    if result[tier] < full_gain { result[lower] == 0 }
+    if result[tier] < full_gain and gives_light(show, supply, layers, lower) { result[lower] == 0 }
   }
 
   var gains: List<Gain> = List.filled(layers.size, full_gain)
@@ -68,6 +72,16 @@ fn fits(show: Show, supply: Size, layers: [Layer], gains: [Gain]) -> Bool {
 // The rest is for claims.
 pub spec fn is_within(show: Show, supply: Int, load: Int) -> Bool {
   0 <= supply < show.supplies.size and load <= 765 * show.supplies[supply].limit
+}
+
+// Whether a tier, before dimming, turns on any LED of a supply's bulbs.
+pub spec fn gives_light(show: Show, supply: Int, layers: [Layer], tier: Int) -> Bool {
+  any at in 0..show.bulbs.size {
+    show.bulbs[at].supply == supply
+      and (painted(layers, tier, at, :red) > 0
+        or painted(layers, tier, at, :green) > 0
+        or painted(layers, tier, at, :blue) > 0)
+  }
 }
 
 // What a supply would draw with no dimming.

@@ -9,6 +9,7 @@ pub fn ease(ceilings: [Gain], step: Step) -> List<Gain> {
   require ceilings.size > 0
   claim result.size == ceilings.size
   claim every at in 0..ceilings.size { result[at] <= ceilings[at] }
+  claim every at in 0..ceilings.size { is_called_for(ceilings, step, at, result[at]) }
   claim if every ceiling in ceilings { ceiling == full_gain } {
     every gain in result { gain == full_gain }
   }
@@ -18,24 +19,75 @@ pub fn ease(ceilings: [Gain], step: Step) -> List<Gain> {
 
   var gains = copy ceilings
   last = gains.size - 1
+  prove every at in 0..=last { is_called_for(ceilings, step, at, gains[at]) } by {
+    prove gains[at] >= ceilings[at] + step * frames_apart(at, at, ceilings.size)
+  }
 
   // Let go after each overload, and look ahead to the next one.
   for at in 0..last {
     invariant every done in 1..=at { gains[done] <= gains[done - 1] + step }
+    invariant every each in 0..=last { is_called_for(ceilings, step, each, gains[each]) }
 
+    proof ramp_goes_on(ceilings, step, at, gains[at], at + 1, 1)
     gains[at + 1] = min(gains[at + 1], gains[at] + step)
   }
 
   for at in reverse 0..last {
     invariant every each in 1..=last { gains[each] <= gains[each - 1] + step }
+    invariant every each in 0..=last { is_called_for(ceilings, step, each, gains[each]) }
 
+    proof ramp_goes_on(ceilings, step, at + 1, gains[at + 1], at, 1)
     gains[at] = min(gains[at], gains[at + 1] + step)
+  }
+
+  prove every at in 0..=last {
+    is_called_for(ceilings, step, at, gains[last] + step * (at + 1))
+      and is_called_for(ceilings, step, at, gains[0] + step * (gains.size - at))
+  } by {
+    ramp_goes_on(ceilings, step, last, gains[last], at, at + 1)
+    ramp_goes_on(ceilings, step, 0, gains[0], at, gains.size - at)
   }
 
   // Carry both over the loop's seam.
   List.filled_by(gains.size, at => {
     min(gains[at], min(gains[last] + step * (at + 1), gains[0] + step * (gains.size - at)))
   })
+}
+
+// The rest is for claims. This counts the shorter way round the loop.
+pub spec fn frames_apart(frame: Int, other: Int, frames: Int) -> Int {
+  min((frame - other).abs(), frames - (frame - other).abs())
+}
+
+// Whether the ramp from some frame's ceiling comes down as far as this gain, at frame `at`.
+pub spec fn is_called_for(ceilings: [Gain], step: Int, at: Int, gain: Int) -> Bool {
+  opaque
+
+  any other in 0..ceilings.size {
+    ceilings[other] + step * frames_apart(at, other, ceilings.size) <= gain
+  }
+}
+
+pub proof fn ramps_are_short(ceilings: [Gain], ease_frames: Int, at: Int, gain: Gain) {
+  require ease_frames >= 1, 0 <= at < ceilings.size
+  require is_called_for(ceilings, full_gain.ceil_div(ease_frames), at, gain)
+  claim gain == full_gain or any other in 0..ceilings.size {
+    frames_apart(at, other, ceilings.size) < ease_frames and ceilings[other] < full_gain
+  }
+}
+
+proof fn ramp_goes_on(ceilings: [Gain], step: Step, from: Int, gain: Int, to: Int, frames: Int) {
+  require 0 <= from < ceilings.size, 0 <= to < ceilings.size
+  require is_called_for(ceilings, step, from, gain), frames_apart(from, to, ceilings.size) <= frames
+  claim is_called_for(ceilings, step, to, gain + step * frames)
+
+  prove every other in 0..ceilings.size {
+    step * frames_apart(to, other, ceilings.size)
+      <= step * frames_apart(from, other, ceilings.size) + step * frames
+  } by {
+    prove frames_apart(to, other, ceilings.size)
+      <= frames_apart(from, other, ceilings.size) + frames
+  }
 }
 
 test "dimming starts before an overload, and ends after it" {

@@ -1,9 +1,9 @@
 // Plays a whole show, dimmed to fit its supplies.
 import ./ceilings {
-  asked_load, blended_load, find_ceilings, is_safe, is_within, lower_gains_draw_less,
+  asked_load, blended_load, find_ceilings, gives_light, is_safe, is_within, lower_gains_draw_less,
 }
 import ./color { Color }
-import ./easing { ease }
+import ./easing { ease, frames_apart, is_called_for, ramps_are_short }
 import ./layers {
   Gain, Layer, blend, full_gain, full_gains_give_all, is_as_asked, is_full, is_under, layers_at,
   priorities,
@@ -44,6 +44,16 @@ pub fn play(show: Show) -> List<Frame> {
     }
   }
 
+  // A priority is dimmed only near an overloaded frame in which it lights that supply's bulbs.
+  claim every supply in 0..show.supplies.size, tier in 0..priorities(show).size {
+    every frame in 0..result.size {
+      result[frame].gains[supply][tier] == full_gain or any other in 0..result.size {
+        frames_apart(frame, other, result.size) < show.timing.ease_frames
+          and lights_overload(show, supply, layers_at(show, other), tier)
+      }
+    }
+  }
+
   // No gain jumps, even from the last frame to the first.
   claim every supply in 0..show.supplies.size, tier in 0..priorities(
     show
@@ -66,6 +76,21 @@ pub fn play(show: Show) -> List<Frame> {
     priorities(show).size,
     full_gain.ceil_div(show.timing.ease_frames),
   )
+  spec tiers = priorities(show).size
+  prove every supply in 0..show.supplies.size, tier in 0..tiers, frame in 0..plan.size {
+    plan[frame][supply][tier] == full_gain or any other in 0..plan.size {
+      frames_apart(frame, other, plan.size) < show.timing.ease_frames
+        and limits[other][supply][tier] < full_gain
+    }
+  } by {
+    ramps_are_short(
+      limits.map(gains => gains[supply][tier]),
+      show.timing.ease_frames,
+      frame,
+      plan[frame][supply][tier],
+    )
+  }
+
   var frames = List<Frame>()
   for frame, gains in plan {
     invariant frames.size == frame
@@ -118,6 +143,11 @@ fn ease_all(limits: [Gains], supplies: Size, tiers: Size, step: easing.Step) -> 
   }
 
   claim every supply in 0..supplies, tier in 0..tiers, frame in 0..result.size {
+    ceilings = limits.map(gains => gains[supply][tier])
+    is_called_for(ceilings, step, frame, result[frame][supply][tier])
+  }
+
+  claim every supply in 0..supplies, tier in 0..tiers, frame in 0..result.size {
     before = result[if frame == 0 { result.size - 1 } else { frame - 1 }]
     (result[frame][supply][tier] - before[supply][tier]).abs() <= step
   }
@@ -147,10 +177,18 @@ fn render(show: Show, layers: [Layer], gains: Gains) -> List<Color> {
   colors
 }
 
+spec fn lights_overload(show: Show, supply: Int, layers: [Layer], tier: Int) -> Bool {
+  asked = asked_load(show, supply, layers)
+  not is_within(show, supply, asked) and gives_light(show, supply, layers, tier)
+}
+
 spec fn are_ceilings(show: Show, layers: [Layer], gains: Gains) -> Bool {
   gains.size == show.supplies.size and every supply in 0..gains.size {
     gains[supply].size == layers.size
       and is_safe(show, supply, layers, gains[supply])
+      and every tier in 0..layers.size {
+        if gains[supply][tier] < full_gain { lights_overload(show, supply, layers, tier) }
+      }
       and if is_within(show, supply, asked_load(show, supply, layers)) {
         is_full(gains[supply], layers.size)
       }

@@ -101,16 +101,44 @@ test "any show keeps the rules" (cues: List<Cue>, spare: [u8; 2], ease_seconds: 
   }
 }
 
+// Whether the effects of one priority give any of a supply's bulbs some light.
+fn shines(show: Show, frame: Int, supply: Int, priority: Int) -> Bool {
+  var colors = List.filled(show.bulbs.size, color.black)
+  for effect in show.effects {
+    if effect.priority == priority { effect.paint(F64(frame) / 2, edit colors) }
+  }
+
+  for at, bulb in show.bulbs {
+    if bulb.supply == supply and colors[at] != color.black { return true }
+  }
+
+  false
+}
+
+// Whether a priority shines in a frame that's over even with all below it switched off.
+fn must_give_way(show: Show, frame: Int, supply: Int, priority: Int) -> Bool {
+  shines(show, frame, supply, priority) and is_over(show, supply, asked_for(show, frame, priority))
+}
+
 fn check_gains(show: Show, frames: [Frame], at: Int, supply: Int, ease_frames: Int) {
   gains = frames[at].gains[supply]
-  expect gains.is_sorted()  // What's less important is dimmed at least as much.
-  for tier, priority in layers.priorities(show) {
+  ranked = layers.priorities(show)
+  near = List.filled_by(2 * ease_frames - 1, step => (at + 13 - ease_frames + step) % 12)
+  for tier, priority in ranked {
     next = frames[(at + 1) % 12].gains[supply][tier]
     expect (next - gains[tier]).abs() * ease_frames <= 10_000
 
-    // A tier is dimmed only near a frame that's over even with all below it switched off.
-    if gains[tier] == 10_000 { continue }
-    near = List.filled_by(2 * ease_frames - 1, step => (at + 13 - ease_frames + step) % 12)
-    expect near.any(other => is_over(show, supply, asked_for(show, other, priority)))
+    // A tier is dimmed only near a frame in which it has to give way.
+    causes = near.filter(other => must_give_way(show, other, supply, priority))
+    if gains[tier] < 10_000 { expect not causes.is_empty() }
+
+    // What's less important goes dark first, and is dimmed at least as much, unless it gives no
+    // light in one of those frames.
+    for lower in 0..tier {
+      if causes.has(at) and shines(show, at, supply, ranked[lower]) { expect gains[lower] == 0 }
+      if causes.all(other => shines(show, other, supply, ranked[lower])) {
+        expect gains[lower] <= gains[tier]
+      }
+    }
   }
 }
