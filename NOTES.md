@@ -12,15 +12,19 @@
 1. Every bulb has exactly one whole-number color in every frame, listed in wiring order.
 2. No supply is asked for more than its limit, on any frame.
 3. If a supply stays within its limit all through the show, its bulbs are never dimmed.
-4. My less important effects give way first, and no further than a nearby overload calls for.
+4. Of the effects that light an overloaded frame, my less important ones give way first, and no
+   further than that overload calls for.
 5. Dimming never jumps, unless I set `ease=0`: it starts before an overload, and lets go gradually.
 6. The bulbs are where the real ones would hang, evenly spaced along the wire.
 7. The picture shows the same colors as the table.
+8. A priority is dimmed only for an overloaded frame in which it lights that supply's bulbs.
 
 ## Other rules
 - A show loops, so an overload at its start is eased into from its end, and the other way round.
-- During a ramp, a higher priority can start to dim before a lower one is quite dark. It's never
-  dimmed more than the lower one.
+- During a ramp, a higher priority can start to dim before a lower one is quite dark. It's dimmed
+  more than the lower one only while it eases for a frame in which the lower gives that supply no light.
+- A priority lights a bulb if its effects, before dimming, give any channel at least 1. That counts
+  even if the light costs nothing, because the channel is already at 255 or the bulb has `watts=0`.
 - Dimming has 10,000 levels, and a ramp moves a whole number of them in each frame. That's rounded
   up, so a ramp of hundreds of frames is a little quicker than `ease`, and none exceeds 10,000 frames.
 - A draw that equals the limit is within it. The report rounds watts up to the milliwatt.

@@ -62,7 +62,9 @@ their light adds up, to at most 255 in each channel.
 ## How it dims
 For each supply and frame, it finds how far the lowest priority has to come down, and touches the
 next one only if switching that off isn't enough. It then ramps down ahead of each such frame and
-back up after it. Effects of equal priority dim together. The picture charts the result.
+back up after it. A frame asks nothing of a priority that gives the supply's bulbs no light in it,
+whether its effects are over, not begun, on other supplies or just dark. Effects of equal priority
+dim together. The picture charts the result.
 
 ## What's proved, and what's tested
 **Proved,** for the frames that any show plays:
@@ -72,13 +74,17 @@ back up after it. Effects of equal priority dim together. The picture charts the
   add up to.
 - From one frame to the next, a priority's dimming level moves by at most one frame's share of `ease`
   (rounded up to 0.01%), even where the show loops. That the colors follow it is only tested.
-- Before the ramps are added, a priority is dimmed in a frame only if all lower ones are dark.
+- A priority's dimming level on a supply is below full only within `ease` of a frame that's over that
+  supply's limit, and in which the priority lights that supply's bulbs.
+- Before the ramps are added, a priority is dimmed in a frame only if all lower ones that light the
+  supply's bulbs in it are switched off.
 
 **Only tested:** reading the show, where the bulbs hang, what each effect paints and at which
 priority, and writing the table and the picture, in wiring order and with the same colors. So is
-that lower priorities are still dimmed at least as much once the ramps are added, and that nothing
-is dimmed further or longer than needed. A script checks the order, the limits and the colors again
-from the output alone, on 1,800 bulbs.
+that a lower priority is still dimmed at least as much as a higher one once the ramps are added,
+unless the higher is easing for a frame that the lower doesn't light, and that nothing is dimmed
+further or longer than needed. A script checks the order, the limits and the colors again from the
+output alone, on 1,800 bulbs.
 
 **Checked at run time:** a supply that can't feed its bulbs even when they're dark is refused.
 

@@ -1,4 +1,5 @@
 // How far each tier has to be dimmed for one frame to fit one supply.
+import ./color { black }
 import ./layers {
   Gain, Layer, asked, blend, blended, full_gain, is_full, is_under, full_gains_give_all,
   lower_gains_give_less, painted,
@@ -6,7 +7,9 @@ import ./layers {
 import ./power
 import ./show { Show }
 
-// Returns the highest gains that fit, where a tier gives way only if all below it are dark.
+// Returns the highest gains that fit, where a tier gives way only if all below it are dark. A tier
+// that gives this supply no light stays at full gain: lowering it would save nothing here, and
+// easing would spread that to the frames in which it does shine.
 pub fn find_ceilings(show: Show, supply: Size, layers: [Layer]) -> List<Gain> {
   claim result.size == layers.size
   claim is_safe(show, supply, layers, result)
@@ -26,6 +29,7 @@ pub fn find_ceilings(show: Show, supply: Size, layers: [Layer]) -> List<Gain> {
   proof full_gains_draw_all(show, supply, layers, gains)
   if fits(show, supply, layers, gains) { return gains }
   for tier in 0..layers.size {
+    if not is_lit(show, supply, layers, tier) { continue }
     gains[tier] = 0
     if fits(show, supply, layers, gains) {
       raise(show, supply, layers, edit gains, tier)
@@ -34,6 +38,16 @@ pub fn find_ceilings(show: Show, supply: Size, layers: [Layer]) -> List<Gain> {
   }
 
   panic("the reader refuses a supply that can't feed its bulbs when they're dark")
+}
+
+fn is_lit(show: Show, supply: Size, layers: [Layer], tier: Size) -> Bool {
+  claim result == gives_light(show, supply, layers, tier)
+
+  for at, bulb in show.bulbs {
+    if bulb.supply == supply and layers[tier][at] != black { return true }
+  }
+
+  false
 }
 
 // Raises a tier's gain as far as fits, given that it fits at 0 and doesn't at full gain. This has
