@@ -80,14 +80,6 @@ proof fn ramp_goes_on(ceilings: [Gain], step: Step, from: Int, gain: Int, to: In
   require 0 <= from < ceilings.size, 0 <= to < ceilings.size
   require is_called_for(ceilings, step, from, gain), frames_apart(from, to, ceilings.size) <= frames
   claim is_called_for(ceilings, step, to, gain + step * frames)
-
-  prove every other in 0..ceilings.size {
-    step * frames_apart(to, other, ceilings.size)
-      <= step * frames_apart(from, other, ceilings.size) + step * frames
-  } by {
-    prove frames_apart(to, other, ceilings.size)
-      <= frames_apart(from, other, ceilings.size) + frames
-  }
 }
 
 test "dimming starts before an overload, and ends after it" {
