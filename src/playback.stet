@@ -103,6 +103,12 @@ pub fn play(show: Show) -> List<Frame> {
     frames.push(Frame { colors: render(show, layers, gains), gains })
   }
 
+  // Without this step, the claim on overloads needs the prover's longer search.
+  prove every supply in 0..show.supplies.size, tier in 0..tiers, frame in 0..frames.size {
+    limits[frame][supply][tier] == full_gain
+      or lights_overload(show, supply, layers_at(show, frame), tier)
+  }
+
   prove every frame in 0..frames.size, supply in 0..show.supplies.size {
     load(show, supply, frames[frame].colors) <= 765 * show.supplies[supply].limit
   } by {
@@ -178,6 +184,8 @@ fn render(show: Show, layers: [Layer], gains: Gains) -> List<Color> {
 }
 
 spec fn lights_overload(show: Show, supply: Int, layers: [Layer], tier: Int) -> Bool {
+  opaque
+
   asked = asked_load(show, supply, layers)
   not is_within(show, supply, asked) and gives_light(show, supply, layers, tier)
 }
