@@ -1,12 +1,7 @@
 # Notes
 
 ## Open questions
-- The spec gives no format for a show, so this program has its own, which README.md describes.
-- Is "one whole-number color" one number, or one for each channel? Here it's red, green and blue,
-  each a whole number from 0 to 255.
-- The spec doesn't say how a color turns into watts. Here a bulb draws its idle power, plus a third
-  of its full power for each channel, in proportion to the channel's value. That suits addressable
-  LEDs. Losses in the wire aren't counted, so state a limit with some room to spare.
+None.
 
 ## Rules that must always hold
 1. Every bulb has exactly one whole-number color in every frame, listed in wiring order.
@@ -20,6 +15,10 @@
 8. A priority is dimmed only for an overloaded frame in which it lights that supply's bulbs.
 
 ## Other rules
+- A color is red, green and blue, each a whole number from 0 to 255.
+- A bulb draws its idle power, plus a third of its full power for each channel, in proportion to the
+  channel's value. That suits addressable LEDs. Losses in the wire aren't counted, so state a limit
+  with some room to spare.
 - A show loops, so an overload at its start is eased into from its end, and the other way round.
 - During a ramp, a higher priority can start to dim before a lower one is quite dark. It's dimmed
   more than the lower one only while it eases for a frame in which the lower gives that supply no light.
