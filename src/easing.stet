@@ -59,6 +59,10 @@ pub spec fn frames_apart(frame: Int, other: Int, frames: Int) -> Int {
   min((frame - other).abs(), frames - (frame - other).abs())
 }
 
+pub spec fn frame_before(frame: Int, frames: Int) -> Int {
+  if frame == 0 { frames - 1 } else { frame - 1 }
+}
+
 // Whether the ramp from some frame's ceiling comes down as far as this gain, at frame `at`.
 pub spec fn is_called_for(ceilings: [Gain], step: Int, at: Int, gain: Int) -> Bool {
   opaque

@@ -45,9 +45,7 @@ pub fn undimmed(layers: [Layer], bulb: Size) -> Color {
 
 // Returns a bulb's color, when each layer is let through by its gain.
 pub fn blend(layers: [Layer], gains: [Gain], bulb: Size) -> Color {
-  claim result.red == blended(layers, gains, bulb, :red)
-  claim result.green == blended(layers, gains, bulb, :green)
-  claim result.blue == blended(layers, gains, bulb, :blue)
+  claim is_blend(result, layers, gains, bulb)
 
   var red = 0, green = 0, blue = 0
   for tier, layer in layers {
@@ -118,12 +116,23 @@ pub spec fn blended(layers: [Layer], gains: [Gain], bulb: Int, led: Led) -> Int 
   min(weighted(layers, gains, bulb, led, layers.size) / full_gain, 255)
 }
 
+pub spec fn is_blend(color: Color, layers: [Layer], gains: [Gain], bulb: Int) -> Bool {
+  color.red == blended(layers, gains, bulb, :red)
+    and color.green == blended(layers, gains, bulb, :green)
+    and color.blue == blended(layers, gains, bulb, :blue)
+}
+
 pub spec fn is_full(gains: [Gain], tiers: Int) -> Bool {
   gains.size == tiers and every gain in gains { gain == full_gain }
 }
 
 pub spec fn is_under(gains: [Gain], ceilings: [Gain]) -> Bool {
   gains.size == ceilings.size and every tier in 0..gains.size { gains[tier] <= ceilings[tier] }
+}
+
+pub spec fn is_near(gains: [Gain], others: [Gain], step: Int) -> Bool {
+  gains.size == others.size
+    and every tier in 0..gains.size { (gains[tier] - others[tier]).abs() <= step }
 }
 
 pub proof fn lower_gains_give_less(
@@ -147,6 +156,24 @@ pub proof fn full_gains_give_all(layers: [Layer], gains: [Gain], bulb: Int, led:
   claim weighted(layers, gains, bulb, led, tiers) == full_gain * total(layers, bulb, led, tiers)
 
   if tiers > 0 { full_gains_give_all(layers, gains, bulb, led, tiers - 1) }
+}
+
+pub proof fn near_gains_give_near(
+  layers: [Layer],
+  gains: [Gain],
+  others: [Gain],
+  step: Int,
+  bulb: Int,
+  led: Led,
+  tiers: Int,
+) {
+  require is_near(gains, others, step), tiers <= gains.size
+  claim weighted(layers, gains, bulb, led, tiers)
+    <= weighted(layers, others, bulb, led, tiers) + step * total(layers, bulb, led, tiers)
+
+  if tiers > 0 {
+    near_gains_give_near(layers, gains, others, step, bulb, led, tiers - 1)
+  }
 }
 
 test "at full gain, a blend is the undimmed color" (colors: List<Color>) {

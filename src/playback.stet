@@ -3,13 +3,15 @@ import ./ceilings {
   asked_load, blended_load, find_ceilings, gives_light, is_safe, is_within, lower_gains_draw_less,
 }
 import ./color { Color }
-import ./easing { ease, frames_apart, is_called_for, ramps_are_short }
+import ./easing { ease, frame_before, frames_apart, is_called_for, ramps_are_short }
 import ./layers {
-  Gain, Layer, blend, full_gain, full_gains_give_all, is_as_asked, is_full, is_under, layers_at,
-  priorities,
+  Gain, Layer, blend, full_gain, full_gains_give_all, is_as_asked, is_blend, is_full, is_near,
+  is_under, layers_at, priorities, Led, blended, total, value_of, near_gains_give_near,
 }
 import ./power { load }
 import ./show { Show }
+
+part playback_rules
 
 // Has a gain for each supply, and within that for each tier.
 pub type Gains = List<List<Gain>>
@@ -25,6 +27,18 @@ pub fn play(show: Show) -> List<Frame> {
   // Every bulb has exactly one color in every frame.
   claim result.size == show.timing.frames
   claim every frame in result { frame.colors.size == show.bulbs.size }
+
+  // That color is the frame's light, let through by the gains of the bulb's own supply.
+  claim every frame in result {
+    frame.gains.size == show.supplies.size
+      and every gains in frame.gains { gains.size == priorities(show).size }
+  }
+
+  claim every frame in 0..result.size, bulb in 0..show.bulbs.size {
+    (played, supply) = (result[frame], show.bulbs[bulb].supply)
+    supply < show.supplies.size
+      and is_blend(played.colors[bulb], layers_at(show, frame), played.gains[supply], bulb)
+  }
 
   // No supply exceeds its limit on any frame.
   claim every frame in result, supply in 0..show.supplies.size {
@@ -55,12 +69,10 @@ pub fn play(show: Show) -> List<Frame> {
   }
 
   // No gain jumps, even from the last frame to the first.
-  claim every supply in 0..show.supplies.size, tier in 0..priorities(
-    show
-  ).size, frame in 0..result.size {
-    before = result[if frame == 0 { result.size - 1 } else { frame - 1 }]
-    change = result[frame].gains[supply][tier] - before.gains[supply][tier]
-    change.abs() <= full_gain.ceil_div(show.timing.ease_frames)
+  claim every frame in 0..result.size, supply in 0..show.supplies.size {
+    before = result[frame_before(frame, result.size)]
+    step = full_gain.ceil_div(show.timing.ease_frames)
+    is_near(result[frame].gains[supply], before.gains[supply], step)
   }
 
   var limits = List<Gains>()
@@ -153,9 +165,8 @@ fn ease_all(limits: [Gains], supplies: Size, tiers: Size, step: easing.Step) -> 
     is_called_for(ceilings, step, frame, result[frame][supply][tier])
   }
 
-  claim every supply in 0..supplies, tier in 0..tiers, frame in 0..result.size {
-    before = result[if frame == 0 { result.size - 1 } else { frame - 1 }]
-    (result[frame][supply][tier] - before[supply][tier]).abs() <= step
+  claim every frame in 0..result.size, supply in 0..supplies {
+    is_near(result[frame][supply], result[frame_before(frame, result.size)][supply], step)
   }
 
   tracks = List.filled_by(supplies, supply => {
@@ -204,12 +215,17 @@ spec fn are_ceilings(show: Show, layers: [Layer], gains: Gains) -> Bool {
 }
 
 spec fn is_rendered(show: Show, layers: [Layer], gains: Gains, colors: [Color]) -> Bool {
-  colors.size == show.bulbs.size and every supply in 0..gains.size {
-    load(show, supply, colors) == blended_load(show, supply, layers, gains[supply])
-      and every bulb in 0..colors.size {
-        if show.bulbs[bulb].supply == supply and is_full(gains[supply], layers.size) {
-          is_as_asked(colors[bulb], layers, bulb)
+  colors.size == show.bulbs.size
+    and every bulb in 0..colors.size {
+      supply = show.bulbs[bulb].supply
+      supply < gains.size and is_blend(colors[bulb], layers, gains[supply], bulb)
+    }
+    and every supply in 0..gains.size {
+      load(show, supply, colors) == blended_load(show, supply, layers, gains[supply])
+        and every bulb in 0..colors.size {
+          if show.bulbs[bulb].supply == supply and is_full(gains[supply], layers.size) {
+            is_as_asked(colors[bulb], layers, bulb)
+          }
         }
-      }
-  }
+    }
 }
