@@ -2,15 +2,16 @@
 import ./color { black }
 import ./layers {
   Gain, Layer, asked, blend, blended, full_gain, is_full, is_under, full_gains_give_all,
-  lower_gains_give_less, painted,
+  lower_gains_give_less, painted, dark_gains_give_nothing,
 }
-import ./power
+import ./power { dark_load }
 import ./show { Show }
 
 // Returns the highest gains that fit, where a tier gives way only if all below it are dark. A tier
 // that gives this supply no light stays at full gain: lowering it would save nothing here, and
 // easing would spread that to the frames in which it does shine.
 pub fn find_ceilings(show: Show, supply: Size, layers: [Layer]) -> List<Gain> {
+  proved require is_within(show, supply, dark_load(show, supply))
   claim result.size == layers.size
   claim is_safe(show, supply, layers, result)
   claim if is_within(show, supply, asked_load(show, supply, layers)) {
@@ -29,6 +30,11 @@ pub fn find_ceilings(show: Show, supply: Size, layers: [Layer]) -> List<Gain> {
   proof full_gains_draw_all(show, supply, layers, gains)
   if fits(show, supply, layers, gains) { return gains }
   for tier in 0..layers.size {
+    invariant gains.size == layers.size and not is_safe(show, supply, layers, gains)
+    invariant every done in 0..tier {
+      gains[done] == 0 or not gives_light(show, supply, layers, done)
+    }
+
     if not is_lit(show, supply, layers, tier) { continue }
     gains[tier] = 0
     if fits(show, supply, layers, gains) {
@@ -37,6 +43,8 @@ pub fn find_ceilings(show: Show, supply: Size, layers: [Layer]) -> List<Gain> {
     }
   }
 
+  // With all that gives light switched off, only the idle draw is left. So this is never reached.
+  prove false by { dark_gains_draw_idle(show, supply, layers, gains) }
   panic("the reader refuses a supply that can't feed its bulbs when they're dark")
 }
 
@@ -133,6 +141,25 @@ proof fn full_gains_draw_all(show: Show, supply: Int, layers: [Layer], gains: [G
     full_gains_give_all(layers, gains, at, :red, layers.size)
     full_gains_give_all(layers, gains, at, :green, layers.size)  // The same goes for green,
     full_gains_give_all(layers, gains, at, :blue, layers.size)   // and for blue.
+  }
+}
+
+proof fn dark_gains_draw_idle(show: Show, supply: Int, layers: [Layer], gains: [Gain]) {
+  require gains.size == layers.size
+  require every tier in 0..gains.size {
+    gains[tier] == 0 or not gives_light(show, supply, layers, tier)
+  }
+
+  claim blended_load(show, supply, layers, gains) == dark_load(show, supply)
+
+  prove every at in 0..show.bulbs.size {
+    blended_share(show, supply, layers, gains, at) == power.share(show, supply, at, 0)
+  } by {
+    if show.bulbs[at].supply == supply {
+      dark_gains_give_nothing(layers, gains, at, :red, layers.size)
+      dark_gains_give_nothing(layers, gains, at, :green, layers.size)
+      dark_gains_give_nothing(layers, gains, at, :blue, layers.size)
+    }
   }
 }
 

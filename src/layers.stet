@@ -158,6 +158,20 @@ pub proof fn full_gains_give_all(layers: [Layer], gains: [Gain], bulb: Int, led:
   if tiers > 0 { full_gains_give_all(layers, gains, bulb, led, tiers - 1) }
 }
 
+pub proof fn dark_gains_give_nothing(
+  layers: [Layer],
+  gains: [Gain],
+  bulb: Int,
+  led: Led,
+  tiers: Int,
+) {
+  require tiers <= gains.size
+  require every tier in 0..tiers { gains[tier] == 0 or painted(layers, tier, bulb, led) == 0 }
+  claim weighted(layers, gains, bulb, led, tiers) == 0
+
+  if tiers > 0 { dark_gains_give_nothing(layers, gains, bulb, led, tiers - 1) }
+}
+
 pub proof fn near_gains_give_near(
   layers: [Layer],
   gains: [Gain],

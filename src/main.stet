@@ -7,6 +7,7 @@ import io
 import system
 import ./picture
 import ./playback { play }
+import ./power { can_idle }
 import ./reader
 import ./report
 import ./show { Show }
@@ -32,6 +33,8 @@ Output is cli.Cli { out as "-o --out FILE" }
 data Failure { exit_code: u8, message: Text }
 
 fn load(file: cli.FileOrDash, output: Output) -> Show {
+  claim if succeeds { can_idle(result) }
+
   bytes = read_input(file, output) catch io.Error(e) {
     fail Failure { exit_code: 2, message: "{e}" }
   }

@@ -8,7 +8,7 @@ import ./layers {
   Gain, Layer, blend, full_gain, full_gains_give_all, is_as_asked, is_blend, is_full, is_near,
   is_under, layers_at, priorities, Led, blended, total, value_of, near_gains_give_near,
 }
-import ./power { load }
+import ./power { can_idle, load }
 import ./show { Show }
 
 part playback_rules
@@ -24,6 +24,8 @@ pub data Frame {
 // The layers are painted twice, once to look ahead and once to play, since keeping them for every
 // frame would take several times the memory of the result.
 pub fn play(show: Show) -> List<Frame> {
+  proved require can_idle(show)
+
   // Every bulb has exactly one color in every frame.
   claim result.size == show.timing.frames
   claim every frame in result { frame.colors.size == show.bulbs.size }
@@ -137,6 +139,7 @@ pub fn play(show: Show) -> List<Frame> {
 }
 
 fn ceilings_of(show: Show, layers: [Layer]) -> Gains {
+  proved require can_idle(show)
   claim are_ceilings(show, layers, result)
 
   List.filled_by(show.supplies.size, supply => find_ceilings(show, supply, layers))

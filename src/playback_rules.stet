@@ -4,7 +4,7 @@ part of playback
 // Dimming never makes a color jump. An LED is within a step's share of its light, and rounding, of
 // what it would show if the gains had stayed as they were in the frame before.
 pub proof fn colors_never_jump(show: Show, frame: Size, bulb: Size, led: Led) {
-  require frame < show.timing.frames, bulb < show.bulbs.size
+  require can_idle(show), frame < show.timing.frames, bulb < show.bulbs.size
   claim if play(show) returns frames and layers_at(show, frame) returns layers {
     before = frames[frame_before(frame, frames.size)]
     unchanged = blended(layers, before.gains[show.bulbs[bulb].supply], bulb, led)

@@ -37,8 +37,22 @@ pub spec fn share(show: Show, supply: Int, at: Int, channels: Int) -> Int {
   if bulb.supply == supply { 765 * bulb.idle + channels * bulb.full } else { 0 }
 }
 
+// For claims: what a supply draws with every channel at 0.
+pub spec fn dark_load(show: Show, supply: Int) -> Int {
+  range_list(0, show.bulbs.size).sum(at => share(show, supply, at, 0))
+}
+
+// For claims: whether dimming can bring every supply within its limit.
+pub spec fn can_idle(show: Show) -> Bool {
+  every supply in 0..show.supplies.size {
+    dark_load(show, supply) <= 765 * show.supplies[supply].limit
+  }
+}
+
 // What a supply draws when every bulb is dark. No dimming can get below this.
 pub fn idle_draw(show: Show, supply: Size) -> Int {
+  claim result == dark_load(show, supply)
+
   show.bulbs.sum(bulb => if bulb.supply == supply { bulb.idle * per_milliwatt } else { 0 })
 }
 

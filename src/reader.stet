@@ -48,6 +48,7 @@ fn Names.find(self, statement: Statement, name: Str) -> read T {
 type Reader {
   show: Show = Show {},
   supplies: Names<Size> = Names { kind: "supply" },
+  supply_lines: List<Int> = [],  // Where each supply is described.
   hooks: Names<Point> = Names { kind: "hook" },
   trunks: Names<Trunk> = Names { kind: "trunk" },
   strings: Names<Size> = Names { kind: "string" },
@@ -56,6 +57,8 @@ type Reader {
 }
 
 pub fn read_show(text: Str) -> Show {
+  claim if succeeds { power.can_idle(result) }
+
   var statements = parse_all(text).map(statement => (kind_of(statement), statement))
   statements.sort_by(((kind, _)) => kind.pass)
 
@@ -81,9 +84,7 @@ pub fn read_show(text: Str) -> Show {
     fail Mistake { line: none, message: "there are no lights. Add a string or a spiral" }
   }
 
-  for (kind, statement) in statements {
-    if kind is :supply { reader.check_idle_draw(statement) }
-  }
+  reader.check_idle_draws()
 
   reader.show
 }
@@ -114,16 +115,19 @@ fn Reader.set_timing(edit self, statement: Statement) {
 fn Reader.add_supply(edit self, statement: Statement) {
   statement.allow_only(["watts"])
   @supplies.define(statement, @show.supplies.size)
+  @supply_lines.push(statement.line)
   @show.supplies.push(Supply { name: statement.name(), limit: statement.thousandths("watts") })
 }
 
-fn Reader.check_idle_draw(self, statement: Statement) {
-  supply = @supplies.find(statement, statement.name())
-  idle = power.idle_draw(@show, supply)
-  if idle > power.budget(@show.supplies[supply]) {
-    fail statement.mistake(
-      "this supply's bulbs draw {power.watts_text(idle)} even when they're dark"
-    )
+fn Reader.check_idle_draws(self) {
+  claim fails == not power.can_idle(@show)
+
+  for index, supply in @show.supplies {
+    idle = power.idle_draw(@show, index)
+    if idle > power.budget(supply) {
+      message = "this supply's bulbs draw {power.watts_text(idle)} even when they're dark"
+      fail Mistake { line: @supply_lines[index], message }
+    }
   }
 }
 

@@ -103,6 +103,16 @@ test "a supply has to be able to feed its bulbs when they're dark" {
     == "this supply's bulbs draw 10.01 W even when they're dark"
 }
 
+test "the supply that can't feed its bulbs is the one that's named" {
+  text = """
+    string a hooks=left,right supply=weak bulbs=2 watts=1 idle=0.5
+    supply strong watts=5
+    supply weak watts=0.999
+    {yard}
+    """
+  expect read_show(text) fails Mistake { line: some(3), .. }
+}
+
 test "a box is three panels, whichever corners are given" {
   corners = each("from=0,0,0 to=1,2,3", "from=1,0,3 to=0,2,0")
   panels = read_show("{yard}\n{two_strings}\nbox {corners} color=#646464").panels
