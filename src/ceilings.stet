@@ -1,7 +1,7 @@
 // How far each tier has to be dimmed for one frame to fit one supply.
 import ./color { black }
 import ./layers {
-  Gain, Layer, asked, blend, blended, full_gain, is_full, is_under, full_gains_give_all,
+  Gain, Layer, asked, blend, blended, full_gain, is_full, full_gains_give_all,
   lower_gains_give_less, painted, dark_gains_give_nothing,
 }
 import ./power { dark_load }
@@ -26,21 +26,43 @@ pub fn find_ceilings(show: Show, supply: Size, layers: [Layer]) -> List<Gain> {
     if result[tier] < full_gain and gives_light(show, supply, layers, lower) { result[lower] == 0 }
   }
 
+  claim every tier in 0..result.size { result[tier] == allowance(show, supply, layers, tier) }
+
   var gains: List<Gain> = List.filled(layers.size, full_gain)
   proof full_gains_draw_all(show, supply, layers, gains)
-  if fits(show, supply, layers, gains) { return gains }
+  if fits(show, supply, layers, gains) {
+    proof best_is_allowance(show, supply, layers, gains)
+    return gains
+  }
+
   for tier in 0..layers.size {
     invariant gains.size == layers.size and not is_safe(show, supply, layers, gains)
     invariant every done in 0..tier {
       gains[done] == 0 or not gives_light(show, supply, layers, done)
     }
 
+    invariant every each in 0..layers.size {
+      gains[each] == full_gain
+        or (each < tier and is_forced(show, supply, layers, each, gains[each]))
+    }
+
     if not is_lit(show, supply, layers, tier) { continue }
     gains[tier] = 0
     if fits(show, supply, layers, gains) {
       raise(show, supply, layers, edit gains, tier)
+      proof overload_forces(
+        show,
+        supply,
+        layers,
+        gains.with_item_at(tier, gains[tier] + 1),
+        tier,
+        gains[tier],
+      )
+      proof best_is_allowance(show, supply, layers, gains)
       return gains
     }
+
+    proof overload_forces(show, supply, layers, gains, tier, 0)
   }
 
   // With all that gives light switched off, only the idle draw is left. So this is never reached.
@@ -62,13 +84,18 @@ fn is_lit(show: Show, supply: Size, layers: [Layer], tier: Size) -> Bool {
 // to search, because light that's past 255 costs nothing.
 fn raise(show: Show, supply: Size, layers: [Layer], edit gains: List<Gain>, tier: Size) {
   proved require tier < gains.size and gains[tier] == 0 and is_safe(show, supply, layers, gains)
+  proved require not is_safe(show, supply, layers, gains.with_item_at(tier, full_gain))
   claim gains == (old gains).with_item_at(tier, gains[tier])
   claim is_safe(show, supply, layers, gains)
+  claim gains[tier] < full_gain
+    and not is_safe(show, supply, layers, gains.with_item_at(tier, gains[tier] + 1))
 
   var fitting: Gain = 0, too_high: Gain = full_gain
   while too_high - fitting > 1 {
     invariant gains == (old gains).with_item_at(tier, gains[tier])
     invariant is_safe(show, supply, layers, (old gains).with_item_at(tier, fitting))
+    invariant fitting < too_high
+      and not is_safe(show, supply, layers, (old gains).with_item_at(tier, too_high))
 
     gains[tier] = (fitting + too_high) / 2
     if fits(show, supply, layers, gains) { fitting = gains[tier] } else { too_high = gains[tier] }
@@ -119,6 +146,52 @@ pub spec fn is_safe(show: Show, supply: Int, layers: [Layer], gains: [Gain]) -> 
   is_within(show, supply, blended_load(show, supply, layers, gains))
 }
 
+// Whether a frame would fit with one tier at this gain, every less important one switched off, and
+// every more important one at full.
+pub spec fn has_room(show: Show, supply: Int, layers: [Layer], tier: Int, gain: Gain) -> Bool {
+  is_safe(show, supply, layers, giving_way(layers.size, tier, gain))
+}
+
+spec fn giving_way(tiers: Int, tier: Int, gain: Gain) -> List<Gain> {
+  claim result.size == max(tiers, 0)
+  claim every each in 0..tiers {
+    result[each] == if each < tier { 0 } else if each == tier { gain } else { full_gain }
+  }
+
+  if tiers <= 0 { return [] }
+  last: Gain = if tiers - 1 < tier { 0 } else if tiers - 1 == tier { gain } else { full_gain }
+  giving_way(tiers - 1, tier, gain) + [last]
+}
+
+// What one frame lets a tier have: the highest gain that there's room for, or 0 if there's none. It
+// asks nothing of a tier that gives no light.
+pub spec fn allowance(show: Show, supply: Int, layers: [Layer], tier: Int) -> Gain {
+  opaque
+
+  if not gives_light(show, supply, layers, tier) { return full_gain }
+  highest_with_room(show, supply, layers, tier, full_gain)
+}
+
+spec fn highest_with_room(show: Show, supply: Int, layers: [Layer], tier: Int, most: Gain) -> Gain {
+  claim result <= most
+  claim result == 0 or has_room(show, supply, layers, tier, result)
+  claim every gain: Gain {
+    if result < gain <= most { not has_room(show, supply, layers, tier, gain) }
+  }
+
+  if most == 0 or has_room(show, supply, layers, tier, most) { return most }
+  highest_with_room(show, supply, layers, tier, most - 1)
+}
+
+// Whether a tier gives light, and there's no room for it to be one level above this gain.
+pub spec fn is_forced(show: Show, supply: Int, layers: [Layer], tier: Int, gain: Int) -> Bool {
+  opaque
+
+  0 <= gain < full_gain
+    and gives_light(show, supply, layers, tier)
+    and not has_room(show, supply, layers, tier, gain + 1)
+}
+
 pub spec fn asked_share(show: Show, supply: Int, layers: [Layer], at: Int) -> Int {
   channels = asked(layers, at, :red) + asked(layers, at, :green) + asked(layers, at, :blue)
   power.share(show, supply, at, channels)
@@ -163,7 +236,8 @@ proof fn dark_gains_draw_idle(show: Show, supply: Int, layers: [Layer], gains: [
   }
 }
 
-// This is why easing, which only lowers gains, can't overload a supply.
+// This is why easing, which only lowers gains, can't overload a supply. The gain of a tier that
+// gives no light doesn't matter.
 pub proof fn lower_gains_draw_less(
   show: Show,
   supply: Int,
@@ -171,14 +245,89 @@ pub proof fn lower_gains_draw_less(
   low: [Gain],
   high: [Gain],
 ) {
-  require is_under(low, high)
+  require low.size == layers.size, high.size == layers.size
+  require every tier in 0..layers.size {
+    low[tier] <= high[tier] or not gives_light(show, supply, layers, tier)
+  }
+
   claim blended_load(show, supply, layers, low) <= blended_load(show, supply, layers, high)
 
   prove every at in 0..show.bulbs.size {
     blended_share(show, supply, layers, low, at) <= blended_share(show, supply, layers, high, at)
   } by {
-    lower_gains_give_less(layers, low, high, at, :red, layers.size)
-    lower_gains_give_less(layers, low, high, at, :green, layers.size)
-    lower_gains_give_less(layers, low, high, at, :blue, layers.size)
+    if show.bulbs[at].supply == supply {
+      lower_gains_give_less(layers, low, high, at, :red, layers.size)
+      lower_gains_give_less(layers, low, high, at, :green, layers.size)
+      lower_gains_give_less(layers, low, high, at, :blue, layers.size)
+    }
+  }
+}
+
+proof fn overload_forces(
+  show: Show,
+  supply: Int,
+  layers: [Layer],
+  gains: [Gain],
+  tier: Int,
+  gain: Gain,
+) {
+  require gains.size == layers.size,
+    0 <= tier < layers.size,
+    gain < full_gain,
+    gains[tier] <= gain + 1
+  require gives_light(show, supply, layers, tier), not is_safe(show, supply, layers, gains)
+  require every lower in 0..tier {
+    gains[lower] == 0 or not gives_light(show, supply, layers, lower)
+  }
+
+  claim is_forced(show, supply, layers, tier, gain)
+
+  lower_gains_draw_less(show, supply, layers, gains, giving_way(layers.size, tier, gain + 1))
+}
+
+// Gains that fit, and give way in order and only where they're forced to, are the allowances.
+proof fn best_is_allowance(show: Show, supply: Int, layers: [Layer], gains: [Gain]) {
+  require gains.size == layers.size, is_safe(show, supply, layers, gains)
+  require every tier in 0..gains.size {
+    gains[tier] == full_gain or is_forced(show, supply, layers, tier, gains[tier])
+  }
+
+  require every tier in 0..gains.size, lower in 0..tier {
+    if gains[tier] < full_gain and gives_light(show, supply, layers, lower) { gains[lower] == 0 }
+  }
+
+  claim every tier in 0..gains.size { gains[tier] == allowance(show, supply, layers, tier) }
+
+  prove every tier in 0..gains.size { gains[tier] == allowance(show, supply, layers, tier) } by {
+    if gains[tier] < full_gain {
+      forced_is_over_allowance(show, supply, layers, tier, gains[tier])
+    }
+
+    if gains[tier] > 0 and gives_light(show, supply, layers, tier) {
+      lower_gains_draw_less(show, supply, layers, giving_way(layers.size, tier, gains[tier]), gains)
+      prove has_room(show, supply, layers, tier, gains[tier])
+    }
+  }
+}
+
+pub proof fn forced_is_over_allowance(
+  show: Show,
+  supply: Int,
+  layers: [Layer],
+  tier: Int,
+  gain: Gain,
+) {
+  require is_forced(show, supply, layers, tier, gain)
+  claim allowance(show, supply, layers, tier) <= gain
+
+  most = allowance(show, supply, layers, tier)
+  if most > gain {
+    lower_gains_draw_less(
+      show,
+      supply,
+      layers,
+      giving_way(layers.size, tier, gain + 1),
+      giving_way(layers.size, tier, most),
+    )
   }
 }

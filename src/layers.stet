@@ -143,7 +143,11 @@ pub proof fn lower_gains_give_less(
   led: Led,
   tiers: Int,
 ) {
-  require is_under(low, high)
+  require tiers <= low.size, tiers <= high.size
+  require every tier in 0..tiers {
+    low[tier] <= high[tier] or painted(layers, tier, bulb, led) == 0
+  }
+
   claim weighted(layers, low, bulb, led, tiers) <= weighted(layers, high, bulb, led, tiers)
 
   if tiers > 0 {
