@@ -331,3 +331,20 @@ pub proof fn forced_is_over_allowance(
     )
   }
 }
+
+pub proof fn allowance_is_forced(show: Show, supply: Int, layers: [Layer], tier: Int, gain: Gain) {
+  require allowance(show, supply, layers, tier) <= gain < full_gain
+  claim is_forced(show, supply, layers, tier, gain)
+}
+
+// If a tier has to give way at all, there's no room for a less important one.
+pub proof fn lower_tiers_go_dark(show: Show, supply: Int, layers: [Layer], tier: Int, lower: Int) {
+  require 0 <= lower < tier < layers.size, allowance(show, supply, layers, tier) < full_gain
+  require gives_light(show, supply, layers, lower)
+  claim allowance(show, supply, layers, lower) == 0
+
+  prove not has_room(show, supply, layers, tier, full_gain)
+
+  overload_forces(show, supply, layers, giving_way(layers.size, tier, full_gain), lower, 0)
+  forced_is_over_allowance(show, supply, layers, lower, 0)
+}

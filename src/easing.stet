@@ -80,6 +80,36 @@ pub proof fn ramps_are_short(ceilings: [Gain], ease_frames: Int, at: Int, gain: 
   }
 }
 
+// Gains that never jump can't get far from one another in a few frames.
+pub proof fn ramps_are_gradual(gains: [Gain], step: Int, at: Int, other: Int) {
+  require 0 <= at < gains.size, 0 <= other < gains.size
+  require every each in 0..gains.size {
+    (gains[each] - gains[frame_before(each, gains.size)]).abs() <= step
+  }
+
+  claim gains[at] <= gains[other] + step * frames_apart(at, other, gains.size)
+
+  (early, late) = (min(at, other), max(at, other))
+  last = gains.size - 1
+  steps_add_up(gains, step, early, late)
+
+  // The other way round goes over the seam.
+  steps_add_up(gains, step, late, last)
+  prove (gains[0] - gains[frame_before(0, gains.size)]).abs() <= step
+  steps_add_up(gains, step, 0, early)
+}
+
+proof fn steps_add_up(gains: [Gain], step: Int, from: Int, to: Int) {
+  require 0 <= from <= to < gains.size
+  require every each in 0..gains.size {
+    (gains[each] - gains[frame_before(each, gains.size)]).abs() <= step
+  }
+
+  claim (gains[to] - gains[from]).abs() <= step * (to - from)
+
+  if from < to { steps_add_up(gains, step, from, to - 1) }
+}
+
 proof fn ramp_goes_on(ceilings: [Gain], step: Step, from: Int, gain: Int, to: Int, frames: Int) {
   require 0 <= from < ceilings.size, 0 <= to < ceilings.size
   require is_called_for(ceilings, step, from, gain), frames_apart(from, to, ceilings.size) <= frames

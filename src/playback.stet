@@ -1,9 +1,12 @@
 // Plays a whole show, dimmed to fit its supplies.
 import ./ceilings {
-  asked_load, blended_load, find_ceilings, gives_light, is_safe, is_within, lower_gains_draw_less,
+  allowance, is_forced, lower_tiers_go_dark, allowance_is_forced, asked_load, blended_load,
+  find_ceilings, gives_light, is_safe, is_within, lower_gains_draw_less,
 }
 import ./color { Color }
-import ./easing { ease, frame_before, frames_apart, is_called_for, ramps_are_short }
+import ./easing {
+  ease, frame_before, frames_apart, is_called_for, ramps_are_short, ramps_are_gradual,
+}
 import ./layers {
   Gain, Layer, blend, full_gain, full_gains_give_all, is_as_asked, is_blend, is_full, is_near,
   is_under, layers_at, priorities, Led, blended, total, value_of, near_gains_give_near,
@@ -70,6 +73,25 @@ pub fn play(show: Show) -> List<Frame> {
     }
   }
 
+  // A priority is dimmed no further than some frame's overload calls for, along with the ramp to
+  // it. From this and the next claim, playback_rules.stet shows that the less important give way
+  // first.
+  claim every supply in 0..show.supplies.size, tier in 0..priorities(show).size {
+    every frame in 0..result.size {
+      any other in 0..result.size {
+        result[frame].gains[supply][tier]
+          >= allowance(show, supply, layers_at(show, other), tier) + ramp(show, frame, other)
+      }
+    }
+  }
+
+  // In a frame, it gets no more than that frame allows it.
+  claim every supply in 0..show.supplies.size, tier in 0..priorities(show).size {
+    every frame in 0..result.size {
+      result[frame].gains[supply][tier] <= allowance(show, supply, layers_at(show, frame), tier)
+    }
+  }
+
   // No gain jumps, even from the last frame to the first.
   claim every frame in 0..result.size, supply in 0..show.supplies.size {
     before = result[frame_before(frame, result.size)]
@@ -105,6 +127,19 @@ pub fn play(show: Show) -> List<Frame> {
     )
   }
 
+  prove every supply in 0..show.supplies.size, tier in 0..tiers, frame in 0..plan.size {
+    any other in 0..plan.size {
+      plan[frame][supply][tier] >= limits[other][supply][tier] + ramp(show, frame, other)
+    }
+  } by {
+    called_for_by_ramp(
+      show,
+      limits.map(gains => gains[supply][tier]),
+      frame,
+      plan[frame][supply][tier],
+    )
+  }
+
   var frames = List<Frame>()
   for frame, gains in plan {
     invariant frames.size == frame
@@ -121,6 +156,10 @@ pub fn play(show: Show) -> List<Frame> {
   prove every supply in 0..show.supplies.size, tier in 0..tiers, frame in 0..frames.size {
     limits[frame][supply][tier] == full_gain
       or lights_overload(show, supply, layers_at(show, frame), tier)
+  }
+
+  prove every supply in 0..show.supplies.size, tier in 0..tiers, frame in 0..frames.size {
+    limits[frame][supply][tier] == allowance(show, supply, layers_at(show, frame), tier)
   }
 
   prove every frame in 0..frames.size, supply in 0..show.supplies.size {
@@ -197,6 +236,21 @@ fn render(show: Show, layers: [Layer], gains: Gains) -> List<Color> {
   colors
 }
 
+// How far a gain can move between two frames.
+spec fn ramp(show: Show, frame: Int, other: Int) -> Int {
+  opaque
+
+  claim if 0 <= frame < show.timing.frames and 0 <= other < show.timing.frames { result >= 0 }
+
+  full_gain.ceil_div(show.timing.ease_frames) * frames_apart(frame, other, show.timing.frames)
+}
+
+proof fn called_for_by_ramp(show: Show, ceilings: [Gain], frame: Int, gain: Gain) {
+  require ceilings.size == show.timing.frames
+  require is_called_for(ceilings, full_gain.ceil_div(show.timing.ease_frames), frame, gain)
+  claim any other in 0..ceilings.size { gain >= ceilings[other] + ramp(show, frame, other) }
+}
+
 spec fn lights_overload(show: Show, supply: Int, layers: [Layer], tier: Int) -> Bool {
   opaque
 
@@ -209,7 +263,8 @@ spec fn are_ceilings(show: Show, layers: [Layer], gains: Gains) -> Bool {
     gains[supply].size == layers.size
       and is_safe(show, supply, layers, gains[supply])
       and every tier in 0..layers.size {
-        if gains[supply][tier] < full_gain { lights_overload(show, supply, layers, tier) }
+        gains[supply][tier] == allowance(show, supply, layers, tier)
+          and if gains[supply][tier] < full_gain { lights_overload(show, supply, layers, tier) }
       }
       and if is_within(show, supply, asked_load(show, supply, layers)) {
         is_full(gains[supply], layers.size)

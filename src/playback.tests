@@ -18,6 +18,32 @@ test "a background makes way for a flash, and the other supply plays on" {
   expect frames.all(frame => frame.colors[1].blue == 200)
 }
 
+// A step of a channel costs 2 mW on the first string, and 3 mW on the second. So the three glows
+// ask for 500, 200 and 300 mW.
+test "unlike bulbs give up only what the overload calls for, from the least important up" {
+  (watts, low, middle, high) = each(
+    ("1", 100, 100, 100),
+    ("0.999", 99, 100, 100),
+    ("0.75", 50, 100, 100),
+    ("0.5", 0, 100, 100),
+    ("0.498", 0, 99, 100),
+    ("0.3", 0, 0, 100),
+    ("0.297", 0, 0, 99),
+  )
+  frames = play(read_show("""
+    {hooks}
+    show length=1 fps=1
+    supply plug watts={watts}
+    string a hooks=left,right supply=plug bulbs=2 watts=0.765
+    string b hooks=left,right supply=plug bulbs=1 watts=2.295
+    glow high color=#000064 priority=7 on=b
+    glow low color=#640000 priority=-2
+    glow middle color=#006400 on=a
+    """))
+  expect frames[0].colors.map(each => (Int(each.red), Int(each.green), Int(each.blue)))
+    == [(low, middle, 0), (low, middle, 0), (low, 0, high)]
+}
+
 test "a show with no effects is dark" {
   frames =
     play(read_show("{hooks}\nsupply s watts=0\nstring a hooks=left,right supply=s bulbs=2 watts=1"))

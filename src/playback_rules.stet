@@ -22,3 +22,95 @@ pub proof fn colors_never_jump(show: Show, frame: Size, bulb: Size, led: Led) {
     near_gains_give_near(layers, before, now, step, bulb, led, layers.size)
   }
 }
+
+// Rule 4: whenever a priority is dimmed, some frame is the cause of it.
+pub proof fn less_important_give_way_first(show: Show, supply: Size, tier: Size, frame: Size) {
+  require can_idle(show), supply < show.supplies.size, frame < show.timing.frames
+  require every each in 0..show.timing.frames { layers_at(show, each) returns _ }
+  claim if play(show) returns frames and tier < priorities(show).size {
+    gains = frames[frame].gains[supply]
+    gains[tier] == full_gain or any other in 0..frames.size {
+      is_cause(
+        show,
+        supply,
+        tier,
+        gains,
+        ramp(show, frame, other),
+        layers_at(show, other),
+        frames[other].gains[supply],
+      )
+    }
+  }
+
+  if play(show) returns frames and tier < priorities(show).size {
+    gains = frames[frame].gains[supply]
+    prove every other in 0..frames.size {
+      (layers, rise) = (layers_at(show, other), ramp(show, frame, other))
+      if allowance(show, supply, layers, tier) + rise <= gains[tier] < full_gain {
+        is_cause(
+          show,
+          supply,
+          tier,
+          gains,
+          ramp(show, frame, other),
+          layers_at(show, other),
+          frames[other].gains[supply],
+        )
+      }
+    } by {
+      (layers, rise) = (layers_at(show, other), ramp(show, frame, other))
+      if allowance(show, supply, layers, tier) + rise <= gains[tier] < full_gain {
+        allowance_is_forced(show, supply, layers, tier, gains[tier] - rise)
+        prove every lower in 0..tier {
+          if gives_light(show, supply, layers, lower) {
+            frames[other].gains[supply][lower] == 0 and gains[lower] <= gains[tier]
+          }
+        } by {
+          lower_tiers_go_dark(show, supply, layers, tier, lower)
+          stays_on_ramp(show, frames, supply, lower, frame, other)
+        }
+      }
+    }
+  }
+}
+
+// Whether the frame that has these layers is a good reason for a tier's gain `here`, where a ramp
+// from that frame has risen by `rise`. The tier lights that frame, and one level more would
+// overload it even with all less important tiers switched off. Those that light it are dark
+// `there`, and are dimmed at least as much `here`.
+spec fn is_cause(
+  show: Show,
+  supply: Int,
+  tier: Size,
+  here: [Gain],
+  rise: Int,
+  layers: [Layer],
+  there: [Gain],
+) -> Bool {
+  tier < here.size
+    and tier < there.size
+    and is_forced(show, supply, layers, tier, here[tier] - rise)
+    and every lower in 0..tier {
+      if gives_light(show, supply, layers, lower) {
+        there[lower] == 0 and here[lower] <= here[tier]
+      }
+    }
+}
+
+proof fn stays_on_ramp(show: Show, frames: [Frame], supply: Size, tier: Size, at: Int, other: Int) {
+  require frames.size == show.timing.frames, 0 <= at < frames.size, 0 <= other < frames.size
+  require every frame in frames {
+    supply < frame.gains.size and tier < frame.gains[supply].size
+  }
+
+  require every frame in 0..frames.size {
+    before = frames[frame_before(frame, frames.size)]
+    step = full_gain.ceil_div(show.timing.ease_frames)
+    is_near(frames[frame].gains[supply], before.gains[supply], step)
+  }
+
+  claim frames[at].gains[supply][tier] <= frames[other].gains[supply][tier] + ramp(show, at, other)
+
+  step = full_gain.ceil_div(show.timing.ease_frames)
+  ramps_are_gradual(frames.map(frame => frame.gains[supply][tier]), step, at, other)
+}
