@@ -52,6 +52,17 @@ fn scaled(value: u8, level: F64) -> u8 {
   u8((F64(value) * level + 0.5).to_int(0, 255) else panic("a level is from 0 to 1"))
 }
 
+// The rest is for claims. It says what a bulb's LEDs get, one at a time.
+pub type Led = red | green | blue
+
+pub spec fn value_of(color: Color, led: Led) -> Int {
+  match led {
+    :red => color.red
+    :green => color.green
+    :blue => color.blue
+  }
+}
+
 expect Color.parse("#FF8000") == Color { red: 255, green: 128, blue: 0 }
 expect Color.parse("white") == Color { red: 255, green: 255, blue: 255 }
 expect ["", "#fff", "ff8000", "#+f8000", "mauve"].all(text => Color.parse(text) is none)

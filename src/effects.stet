@@ -2,7 +2,7 @@
 // time, so a frame can be worked out again, or out of order.
 import math { pi }
 import splitmix
-import ./color { Color }
+import ./color { Color, Led, value_of }
 
 pub data Effect {
   name: Text,
@@ -40,19 +40,41 @@ pub fn Effect.is_playing(self, seconds: F64) -> Bool { @start <= seconds < @end 
 
 // Adds this effect's light to `colors`, which has one for each bulb of the show.
 pub fn Effect.paint(self, seconds: F64, edit colors: List<Color>) {
+  claim colors.size == (old colors).size
+  claim every bulb in 0..colors.size, led: Led {
+    value_of(colors[bulb], led)
+      == min(value_of((old colors)[bulb], led) + light_from(self, seconds, bulb, led), 255)
+  }
+
   if not @is_playing(seconds) { return }
-  strength = @brightness * @fade_level(seconds)
   for at, target in @targets {
-    shade = match @pattern {
-      :glow => Shade { level: 1, turn: at }
-      :chase(chase) => chase.shade(target.distance, seconds - @start)
-      :twinkle(twinkle) => twinkle.shade(target.bulb, seconds - @start)
-      :sweep(sweep) => sweep.shade(target.distance, seconds - @start)
+    invariant colors.size == (old colors).size
+    invariant every bulb in 0..colors.size, led: Led {
+      value_of(colors[bulb], led) == min(
+        value_of((old colors)[bulb], led) + light_of_targets(self, seconds, bulb, led, at),
+        255,
+      )
     }
 
-    light = @palette[shade.turn.floor_mod(@palette.size)].at_level(shade.level * strength)
-    colors[target.bulb] = colors[target.bulb].plus(light)
+    if @light(at, seconds) is some(light) { colors[target.bulb] = colors[target.bulb].plus(light) }
   }
+}
+
+// Returns the light for one of the targets, or none if the effect isn't playing.
+fn Effect.light(self, at: Size, seconds: F64) -> Color? {
+  claim (result is not none) == (@start <= seconds < @end)
+
+  if not @is_playing(seconds) { return none }
+  target = @targets[at]
+  shade = match @pattern {
+    :glow => Shade { level: 1, turn: at }
+    :chase(chase) => chase.shade(target.distance, seconds - @start)
+    :twinkle(twinkle) => twinkle.shade(target.bulb, seconds - @start)
+    :sweep(sweep) => sweep.shade(target.distance, seconds - @start)
+  }
+
+  strength = @brightness * @fade_level(seconds)
+  @palette[shade.turn.floor_mod(@palette.size)].at_level(shade.level * strength)
 }
 
 fn Effect.fade_level(self, seconds: F64) -> F64 {
@@ -92,4 +114,28 @@ fn unit_float(bits: u64) -> F64 { F64(bits >> 11) / F64(1 << 53) }
 fn whole_and_fraction(number: F64) -> (Int, F64) {
   whole = number.floor()
   (whole.to_int_clamped(), number - whole)
+}
+
+// For claims: what an effect asks of one of a bulb's LEDs.
+pub spec fn light_from(effect: Effect, seconds: F64, bulb: Int, led: Led) -> Int {
+  opaque
+
+  claim result >= 0
+
+  if not (effect.start <= seconds < effect.end) { return 0 }
+  light_of_targets(effect, seconds, bulb, led, effect.targets.size)
+}
+
+// The same, from its first few targets.
+spec fn light_of_targets(effect: Effect, seconds: F64, bulb: Int, led: Led, targets: Int) -> Int {
+  claim result >= 0
+
+  if not (0 < targets <= effect.targets.size) { return 0 }
+  before = light_of_targets(effect, seconds, bulb, led, targets - 1)
+  if effect.targets[targets - 1].bulb == bulb
+      and effect.light(targets - 1, seconds) is some(light) {
+    before + value_of(light, led)
+  } else {
+    before
+  }
 }

@@ -1,7 +1,10 @@
 // A frame's light, kept apart by priority so that each priority can be dimmed by itself. A tier is
 // a priority's rank among those that the show uses, and tier 0 is the least important.
-import ./color { Color, black }
+import ./color { Color, Led, black, value_of }
+import ./effects { Effect, light_from }
 import ./show { Show }
+
+part layers_proofs
 
 // How much of a tier's light is let through.
 pub type Gain = Int where 0 <= it <= full_gain
@@ -13,21 +16,50 @@ pub type Layer = List<Color>
 
 // Returns each tier's priority.
 pub fn priorities(show: Show) -> List<Int> {
+  claim every tier in 0..result.size, lower in 0..tier { result[lower] < result[tier] }
+  claim every effect in show.effects { result.has(effect.priority) }
+  claim every priority in result {
+    any effect in show.effects { effect.priority == priority }
+  }
+
   Set.of(show.effects.map(effect => effect.priority)).keys().sorted()
 }
 
 // Returns a layer for each tier.
 pub fn layers_at(show: Show, frame: Size) -> List<Layer> {
   claim result.size == priorities(show).size
+  claim every tier, priority in priorities(show) { is_layer(result[tier], show, frame, priority) }
+
+  // No effect is lost or counted twice.
+  spec seconds = F64(frame) / F64(show.timing.fps)
+  claim every bulb in 0..show.bulbs.size, led: Led {
+    asked(result, bulb, led) == min(light_of_all(show.effects, seconds, bulb, led), 255)
+  }
 
   var layers = List<Layer>()
-  for priority in priorities(show) {
+  for tier, priority in priorities(show) {
+    invariant layers.size == tier
+    invariant every done in 0..tier { is_layer(layers[done], show, frame, priorities(show)[done]) }
+
     var layer = List.filled(show.bulbs.size, black)
-    for effect in show.effects {
+    for at, effect in show.effects {
+      invariant layer.size == show.bulbs.size
+      invariant every bulb in 0..layer.size, led: Led {
+        value_of(layer[bulb], led)
+          == min(light_at_priority(show.effects[..at], seconds, priority, bulb, led), 255)
+      }
+
       if effect.priority == priority { effect.paint(show.timing.seconds_at(frame), edit layer) }
     }
 
     layers.push(layer)
+  }
+
+  prove every bulb in 0..show.bulbs.size, led: Led {
+    asked(layers, bulb, led) == min(light_of_all(show.effects, seconds, bulb, led), 255)
+  } by {
+    tiers_add_up(show, frame, layers, priorities(show), bulb, led, layers.size)
+    all_are_listed(show.effects, seconds, priorities(show)[..layers.size], bulb, led)
   }
 
   layers
@@ -64,14 +96,36 @@ pub fn blend(layers: [Layer], gains: [Gain], bulb: Size) -> Color {
 
 fn channel(light: Int) -> u8 { u8(min(light / full_gain, 255)) }
 
-// The rest is for claims. It says what a bulb's LEDs get, one at a time.
-pub type Led = red | green | blue
+// The rest is for claims. This is what the effects ask of an LED.
+spec fn light_of_all(effects: [Effect], seconds: F64, bulb: Int, led: Led) -> Int {
+  effects.sum(effect => light_from(effect, seconds, bulb, led))
+}
 
-pub spec fn value_of(color: Color, led: Led) -> Int {
-  match led {
-    :red => color.red
-    :green => color.green
-    :blue => color.blue
+// The same, for just the effects of one priority.
+spec fn light_at_priority(
+  effects: [Effect],
+  seconds: F64,
+  priority: Int,
+  bulb: Int,
+  led: Led,
+) -> Int {
+  claim result >= 0
+
+  effects.sum(effect => if effect.priority == priority {
+    light_from(effect, seconds, bulb, led)
+  } else {
+    0
+  })
+}
+
+// Whether a layer has the light of all the effects of one priority, and of no others.
+spec fn is_layer(layer: Layer, show: Show, frame: Size, priority: Int) -> Bool {
+  opaque
+
+  seconds = F64(frame) / F64(show.timing.fps)
+  layer.size == show.bulbs.size and every bulb in 0..layer.size, led: Led {
+    value_of(layer[bulb], led)
+      == min(light_at_priority(show.effects, seconds, priority, bulb, led), 255)
   }
 }
 

@@ -9,7 +9,7 @@ import ./easing {
 }
 import ./layers {
   Gain, Layer, blend, full_gain, full_gains_give_all, is_as_asked, is_blend, is_full, is_near,
-  is_under, layers_at, priorities, Led, blended, total, value_of, near_gains_give_near,
+  is_under, layers_at, priorities, blended, total, near_gains_give_near,
 }
 import ./power { can_idle, load }
 import ./show { Show }

@@ -1,0 +1,52 @@
+// Why the layers add up to all the effects.
+part of layers
+
+// What the effects whose priorities are listed ask of an LED.
+spec fn light_of_listed(
+  effects: [Effect],
+  seconds: F64,
+  listed: [Int],
+  bulb: Int,
+  led: Led,
+) -> Int {
+  claim result >= 0
+
+  effects.sum(effect => if listed.has(effect.priority) {
+    light_from(effect, seconds, bulb, led)
+  } else {
+    0
+  })
+}
+
+proof fn all_are_listed(effects: [Effect], seconds: F64, listed: [Int], bulb: Int, led: Led) {
+  require every effect in effects { listed.has(effect.priority) }
+  claim light_of_listed(effects, seconds, listed, bulb, led)
+    == light_of_all(effects, seconds, bulb, led)
+}
+
+proof fn tiers_add_up(
+  show: Show,
+  frame: Size,
+  layers: [Layer],
+  ranked: [Int],
+  bulb: Size,
+  led: Led,
+  tiers: Int,
+) {
+  require bulb < show.bulbs.size, 0 <= tiers <= layers.size, layers.size == ranked.size
+  require every tier in 0..ranked.size, lower in 0..tier { ranked[lower] < ranked[tier] }
+  require every tier, priority in ranked { is_layer(layers[tier], show, frame, priority) }
+
+  spec seconds = F64(frame) / F64(show.timing.fps)
+  claim min(total(layers, bulb, led, tiers), 255)
+    == min(light_of_listed(show.effects, seconds, ranked[..tiers], bulb, led), 255)
+
+  if tiers > 0 {
+    tiers_add_up(show, frame, layers, ranked, bulb, led, tiers - 1)
+    last = light_at_priority(show.effects, seconds, ranked[tiers - 1], bulb, led)
+    prove painted(layers, tiers - 1, bulb, led) == min(last, 255)
+    prove not ranked[..tiers - 1].has(ranked[tiers - 1])
+    prove light_of_listed(show.effects, seconds, ranked[..tiers], bulb, led)
+      == light_of_listed(show.effects, seconds, ranked[..tiers - 1], bulb, led) + last
+  }
+}
