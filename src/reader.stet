@@ -3,7 +3,7 @@ import vectors { vec3 }
 import ./color { Color }
 import ./effects { Chase, Effect, Palette, Pattern, Sweep, Target, Twinkle }
 import ./power
-import ./show { Bulb, LightString, Panel, Show, Supply, Timing, Trunk }
+import ./show { Bulb, LightString, Panel, Show, Supply, Timing, Trunk, is_evenly_hung, is_wired }
 import ./statement { Mistake, Statement, largest, parse_all }
 import ./wire { Point, TooShort, Wire }
 
@@ -55,9 +55,15 @@ type Reader {
   effects: Names<Size> = Names { kind: "effect" },
   has_timing: Bool = false,
 }
+  claim is_wired(@show.strings, @show.bulbs.size)
+  claim every string in @show.strings { is_evenly_hung(string, @show.bulbs) }
 
 pub fn read_show(text: Str) -> Show {
   claim if succeeds { power.can_idle(result) }
+  claim if succeeds { is_wired(result.strings, result.bulbs.size) }
+  claim if succeeds {
+    every string in result.strings { is_evenly_hung(string, result.bulbs) }
+  }
 
   var statements = parse_all(text).map(statement => (kind_of(statement), statement))
   statements.sort_by(((kind, _)) => kind.pass)
@@ -235,15 +241,19 @@ fn Reader.add_spiral(edit self, statement: Statement) {
 }
 
 fn Reader.add_bulbs(edit self, statement: Statement, take wire: Wire, take hooks: List<Point>) {
+  name = statement.name()
   @strings.define(statement, @show.strings.size)
   supply = @supplies.find(statement, statement.text("supply"))
   bulb_count = statement.whole("bulbs", 1)
   full = statement.thousandths("watts", most_bulb_watts)
   idle = statement.thousandths("idle", most_bulb_watts, fallback: 0)
-  first_bulb = @show.bulbs.size
-  for along in wire.even_distances(bulb_count) {
-    @show.bulbs.push(Bulb { position: wire.point_at(along), along, supply, idle, full })
-  }
+  bulbs = wire.even_distances(bulb_count).map(along => {
+    Bulb { position: wire.point_at(along), along, supply, idle, full }
+  })
 
-  @show.strings.push(LightString { name: statement.name(), wire, hooks, first_bulb, bulb_count })
+  spec before = @show
+  @show.strings.push(LightString { name, wire, hooks, first_bulb: @show.bulbs.size, bulb_count })
+  @show.bulbs.append(bulbs)
+  prove every string in before.strings { is_evenly_hung(string, @show.bulbs) }
+  prove is_evenly_hung(@show.strings[before.strings.size], @show.bulbs)
 }

@@ -1,7 +1,7 @@
 // A show, as its file describes it, with every bulb located.
 import ./color { Color }
 import ./effects { Effect }
-import ./wire { Point, Wire }
+import ./wire { Point, Wire, is_even_distance }
 
 pub type Milliwatts = Int where 0 <= it <= 1_000_000_000
 
@@ -52,4 +52,25 @@ pub data Bulb {
 
 pub fn Show.bulbs_of(self, string: LightString) -> [Bulb] {
   @bulbs[string.first_bulb..string.first_bulb + string.bulb_count]
+}
+
+// The rest is for claims. This says that the bulbs go string by string, with none left over.
+pub spec fn is_wired(strings: [LightString], bulbs: Int) -> Bool {
+  bulbs == bulbs_before(strings, strings.size) and every at, string in strings {
+    string.first_bulb == bulbs_before(strings, at)
+      and string.first_bulb + string.bulb_count <= bulbs
+  }
+}
+
+pub spec fn bulbs_before(strings: [LightString], string: Int) -> Int {
+  if strings.get(string - 1) is some(last) { last.first_bulb + last.bulb_count } else { 0 }
+}
+
+// Whether a string's bulbs are on its wire, evenly spaced from its start.
+pub spec fn is_evenly_hung(string: LightString, bulbs: [Bulb]) -> Bool {
+  every at in 0..string.bulb_count {
+    bulbs.get(string.first_bulb + at) is some(bulb)
+      and is_even_distance(bulb.along, string.wire.length(), at, string.bulb_count)
+      and identical(bulb.position, string.wire.point_at(bulb.along))
+  }
 }

@@ -77,9 +77,21 @@ pub fn Wire.point_at(self, distance: F64) -> Point {
 // Returns `count` evenly spaced distances, from one end to the other. A single one is in the
 // middle.
 pub fn Wire.even_distances(self, count: Size) -> List<F64> {
+  claim result.size == count
+  claim every at, distance in result { is_even_distance(distance, @length(), at, count) }
+
   length = @length()
   if count == 1 { return [length / 2] }
   List.filled_by(count, at => length * F64(at) / F64(count - 1))
+}
+
+// For claims: whether a distance is that of one of `count` points, to a trillionth of the length.
+// No wire that the reader makes is as long as 1e30 m.
+pub spec fn is_even_distance(distance: F64, length: F64, at: Size, count: Size) -> Bool {
+  opaque
+
+  share = if count == 1 { 0.5 } else { F64(at) / F64(count - 1) }
+  if 1e-6 <= length <= 1e30 { (distance - share * length).abs() <= 1e-12 * length }
 }
 
 fn span_with_sag(start: Point, end: Point, sag: F64) -> Run {
