@@ -10,19 +10,21 @@ import ./wire { Point, TooShort, Wire }
 part reader_effects
 
 // Each kind refers only to those of earlier passes, so a file can list things in any order.
-table Kind | pass: Int {
-  show     | 0
-  supply   | 0
-  hook     | 0
-  trunk    | 0
-  panel    | 0
-  box      | 0
-  string   | 1
-  spiral   | 1
-  glow     | 2
-  chase    | 2
-  twinkle  | 2
-  sweep    | 2
+type Pass = parts | lights | effects
+
+table Kind | pass: Pass {
+  show     | :parts
+  supply   | :parts
+  hook     | :parts
+  trunk    | :parts
+  panel    | :parts
+  box      | :parts
+  string   | :lights
+  spiral   | :lights
+  glow     | :effects
+  chase    | :effects
+  twinkle  | :effects
+  sweep    | :effects
 }
 
 const shortest = 0.001        // A millimeter, or a millisecond.
@@ -65,27 +67,18 @@ pub fn read_show(text: Str) -> Show {
     every string in result.strings { is_evenly_hung(string, result.bulbs) }
   }
 
-  var statements = parse_all(text).map(statement => (kind_of(statement), statement))
-  statements.sort_by(((kind, _)) => kind.pass)
-
-  var reader = Reader {}
-  for (kind, statement) in statements {
-    match kind {
-      :show => reader.set_timing(statement)
-      :supply => reader.add_supply(statement)
-      :hook => reader.add_hook(statement)
-      :trunk => reader.add_trunk(statement)
-      :panel => reader.add_panel(statement)
-      :box => reader.add_box(statement)
-      :string => reader.add_string(statement)
-      :spiral => reader.add_spiral(statement)
-      :glow => reader.add_glow(statement)
-      :chase => reader.add_chase(statement)
-      :twinkle => reader.add_twinkle(statement)
-      :sweep => reader.add_sweep(statement)
-    }
+  // Wiring order is the order of the file's lines.
+  claim if succeeds {
+    if parse_all(text) returns lines { names_of(result.strings) == wiring_order(lines) }
   }
 
+  lines = parse_all(text)
+  for statement in lines { _ = kind_of(statement) }  // A misspelled kind explains other mistakes.
+
+  var reader = Reader {}
+  reader.read_pass(:parts, lines)
+  reader.read_pass(:lights, lines)
+  reader.read_pass(:effects, lines)
   if reader.show.strings.is_empty() {
     fail Mistake { line: none, message: "there are no lights. Add a string or a spiral" }
   }
@@ -95,7 +88,46 @@ pub fn read_show(text: Str) -> Show {
   reader.show
 }
 
+fn Reader.read_pass(edit self, pass: Pass, lines: [Statement]) {
+  spec before = names_of((old @show).strings)
+  claim if succeeds {
+    names_of(@show.strings) == before + if pass is :lights { wiring_order(lines) } else { [] }
+  }
+
+  for at, statement in lines {
+    invariant names_of(@show.strings)
+      == before + if pass is :lights { wiring_order(lines[..at]) } else { [] }
+
+    kind = kind_of(statement)
+    if kind.pass == pass { @add(kind, statement) }
+  }
+}
+
+fn Reader.add(edit self, kind: Kind, statement: Statement) {
+  claim if succeeds {
+    names_of(@show.strings)
+      == names_of(old @show.strings) + if kind.pass is :lights { [statement.label] } else { [] }
+  }
+
+  match kind {
+    :show => @set_timing(statement)
+    :supply => @add_supply(statement)
+    :hook => @add_hook(statement)
+    :trunk => @add_trunk(statement)
+    :panel => @add_panel(statement)
+    :box => @add_box(statement)
+    :string => @add_string(statement)
+    :spiral => @add_spiral(statement)
+    :glow => @add_glow(statement)
+    :chase => @add_chase(statement)
+    :twinkle => @add_twinkle(statement)
+    :sweep => @add_sweep(statement)
+  }
+}
+
 fn kind_of(statement: Statement) -> Kind {
+  claim if succeeds { (result.pass is :lights) == has_bulbs(statement) }
+
   if Kind.from_name(statement.kind) is some(kind) { return kind }
   kinds = Kind.all.map(kind => kind.name).join(", ")
   fail statement.mistake("a line can't start with '{statement.kind}'. Use one of {kinds}")
@@ -257,3 +289,12 @@ fn Reader.add_bulbs(edit self, statement: Statement, take wire: Wire, take hooks
   prove every string in before.strings { is_evenly_hung(string, @show.bulbs) }
   prove is_evenly_hung(@show.strings[before.strings.size], @show.bulbs)
 }
+
+// The rest is for claims.
+spec fn names_of(strings: [LightString]) -> List<Text?> { strings.map(string => some(string.name)) }
+
+spec fn wiring_order(lines: [Statement]) -> List<Text?> {
+  lines.filter(line => has_bulbs(line)).map(line => line.label)
+}
+
+spec fn has_bulbs(line: Statement) -> Bool { line.kind == "string" or line.kind == "spiral" }

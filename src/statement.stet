@@ -10,7 +10,7 @@ pub data Mistake { line: Int?, message: Text }
 pub type Statement {
   pub readonly line: Int,
   pub readonly kind: Text,
-  label: Text?,
+  pub readonly label: Text?,
   settings: Map<Text, Text>,
 }
 
