@@ -10,7 +10,7 @@ import ./playback { play }
 import ./power { can_idle }
 import ./reader
 import ./report
-import ./show { Show }
+import ./show { Show, is_wired }
 import ./statement { Mistake }
 import ./tables
 
@@ -33,7 +33,9 @@ Output is cli.Cli { out as "-o --out FILE" }
 data Failure { exit_code: u8, message: Text }
 
 fn load(file: cli.FileOrDash, output: Output) -> Show {
-  claim if succeeds { can_idle(result) }
+  claim if succeeds {
+    can_idle(result) and is_wired(result.strings, result.bulbs.size)
+  }
 
   bytes = read_input(file, output) catch io.Error(e) {
     fail Failure { exit_code: 2, message: "{e}" }

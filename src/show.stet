@@ -74,3 +74,22 @@ pub spec fn is_evenly_hung(string: LightString, bulbs: [Bulb]) -> Bool {
       and identical(bulb.position, string.wire.point_at(bulb.along))
   }
 }
+
+// The name of the string that a bulb is on.
+pub spec fn string_name(strings: [LightString], bulb: Int) -> [u8] {
+  string = strings.last() else return []
+  if bulb >= string.first_bulb {
+    string.name.bytes
+  } else {
+    string_name(strings[..strings.size - 1], bulb)
+  }
+}
+
+pub proof fn strings_are_apart(strings: [LightString], at: Int, bulb: Int) {
+  require every each, string in strings { string.first_bulb == bulbs_before(strings, each) }
+  require 0 <= at < strings.size, strings[at].first_bulb <= bulb < bulbs_before(strings, at + 1)
+  claim string_name(strings, bulb) == strings[at].name.bytes
+  claim bulb < bulbs_before(strings, strings.size)
+
+  if at < strings.size - 1 { strings_are_apart(strings[..strings.size - 1], at, bulb) }
+}

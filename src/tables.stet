@@ -1,20 +1,47 @@
 // The CSV tables. No cell needs quotes, since each is a number or a plain name.
 import io
+import ./color { Color }
 import ./playback { Frame }
-import ./show { Show }
+import ./show { Show, bulbs_before, is_wired, string_name, strings_are_apart }
 
 // Writes a row for each bulb in each frame, in wiring order, that gives its color.
 pub fn write_colors(show: Show, frames: [Frame], add: fn([u8]) fails io.Error) {
+  proved require is_wired(show.strings, show.bulbs.size)
+
   add("frame,seconds,bulb,string,red,green,blue\n")
-  for number, frame in frames {
-    when = "{number},{show.timing.seconds_at(number).to_fixed(3)}"
-    for string in show.strings {
-      for bulb in string.first_bulb..string.first_bulb + string.bulb_count {
-        color = frame.colors[bulb]
-        add("{when},{bulb},{string.name},{color.red},{color.green},{color.blue}\n")
-      }
+  for number, frame in frames { add(frame_rows(show, number, frame.colors)) }
+}
+
+fn frame_rows(show: Show, number: Size, colors: [Color]) -> Text {
+  proved require is_wired(show.strings, show.bulbs.size)
+  claim result.bytes
+    == rows(show, "{number},{show.timing.seconds_at(number).to_fixed(3)}", colors, show.bulbs.size)
+
+  when = "{number},{show.timing.seconds_at(number).to_fixed(3)}"
+  var text = ""
+  for at, string in show.strings {
+    invariant text.bytes == rows(show, when, colors, bulbs_before(show.strings, at))
+
+    for bulb in string.first_bulb..string.first_bulb + string.bulb_count {
+      invariant text.bytes == rows(show, when, colors, bulb)
+
+      color = colors[bulb]
+      proof strings_are_apart(show.strings, at, bulb)
+      text += "{when},{bulb},{string.name},{color.red},{color.green},{color.blue}\n"
     }
   }
+
+  text
+}
+
+spec fn rows(show: Show, when: Str, colors: [Color], bulbs: Int) -> [u8] {
+  if bulbs <= 0 { return [] }
+  bulb = bulbs - 1
+  color = colors.get(bulb) else return []
+  rows(show, when, colors, bulb)
+    + "{when},{bulb},".bytes
+    + string_name(show.strings, bulb)
+    + ",{color.red},{color.green},{color.blue}\n".bytes
 }
 
 // Writes a row for each bulb, in wiring order, that says where it is.
@@ -33,3 +60,25 @@ pub fn write_positions(show: Show, add: fn([u8]) fails io.Error) {
 fn meters(length: F64) -> Text { (length.round_to(3) + 0).to_fixed(3) }
 
 expect meters(-0.0001) == "0.000"
+
+// Nothing calls this. It's here to claim what `write_colors` writes.
+pub fn pieces_written(show: Show, frames: [Frame]) -> List<List<u8>> {
+  proved require is_wired(show.strings, show.bulbs.size)
+  claim if succeeds {
+    result.size == 1 + frames.size and every number, frame in frames {
+      result[1 + number] == frame_rows(show, number, frame.colors).bytes
+    }
+  }
+
+  var pieces = List<List<u8>>()
+  write_colors(show, frames, piece => {
+    invariant every number in 0..pieces.size - 1 {
+      number < frames.size
+        and pieces[1 + number] == frame_rows(show, number, frames[number].colors).bytes
+    }
+
+    pieces.push(piece)
+  })
+
+  pieces
+}
