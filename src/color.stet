@@ -32,7 +32,11 @@ fn from_code(code: Int) -> Color {
   Color { red: u8.wrap(code >> 16), green: u8.wrap(code >> 8), blue: u8.wrap(code) }
 }
 
-pub fn Color.hex(self) -> Text { "#{((Int(@red) << 16) | (Int(@green) << 8) | @blue).hex(6)}" }
+pub fn Color.hex(self) -> Text {
+  claim result.bytes == hex_code(self)
+
+  "#{((Int(@red) << 16) | (Int(@green) << 8) | @blue).hex(6)}"
+}
 
 // Light adds up, until an LED is fully on.
 pub fn Color.plus(self, other: Color) -> Color {
@@ -61,6 +65,15 @@ pub spec fn value_of(color: Color, led: Led) -> Int {
     :green => color.green
     :blue => color.blue
   }
+}
+
+pub spec fn hex_code(color: Color) -> [u8] {
+  ['#'] + hex_pair(color.red) + hex_pair(color.green) + hex_pair(color.blue)
+}
+
+spec fn hex_pair(value: u8) -> [u8] {
+  digits = "0123456789abcdef".bytes
+  [digits[value / 16], digits[value % 16]]
 }
 
 expect Color.parse("#FF8000") == Color { red: 255, green: 128, blue: 0 }

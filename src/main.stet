@@ -57,6 +57,10 @@ fn read_input(file: cli.FileOrDash, output: Output) -> List<u8> {
 }
 
 fn run(command: Command) {
+  // The table and the picture are both of the frames that the show plays.
+  claim before tables.write_colors(shown, frames, _) { frames == play(shown) }
+  claim before picture.write_svg(shown, frames, _) { frames == play(shown) }
+
   (file, output) = match command {
     :svg(show, options) | :table(show, options) | :power(show, options) | :bulbs(show, options) =>
       (show, options)

@@ -1,6 +1,7 @@
 // The animated SVG. It needs no script: each bulb is a circle that steps through its colors.
 import io
 import ./chart
+import ./color { Color, black, hex_code }
 import ./playback { Frame }
 import ./scenery
 import ./show { Show }
@@ -45,17 +46,63 @@ fn brightest(frames: [Frame]) -> Size {
 
 // This is plain text, because Html takes no values in an <animate>. They're numbers and colors.
 fn bulb_element(show: Show, frames: [Frame], scene: View, bulb: Size, poster: Size) -> Text {
-  position = show.bulbs[bulb].position
-  spot = scene.spot(position)
-  still = frames[poster].colors[bulb]
-  var text = "<circle cx=\"{spot.x.round_to(1)}\" cy=\"{spot.y.round_to(1)}\""
-  text += " r=\"{scenery.bulb_radius(scene)}\" fill=\"{still.hex()}\""
+  // A bulb that never changes has its one color, and any other steps through them all.
+  claim result.bytes.starts_with(circle_start(show, scene, bulb, frames[poster].colors[bulb]))
+  claim if any frame in frames { frame.colors[bulb] != frames[poster].colors[bulb] } {
+    result.bytes.ends_with(` values="`.bytes + steps_of(frames, bulb) + "\"/></circle>\n".bytes)
+  } else {
+    result == circle_start(show, scene, bulb, frames[poster].colors[bulb]) + "/>\n"
+  }
 
-  // A little light gets round a trunk.
-  if is_hidden(position, show.trunks) { text += ` opacity="0.1"` }
+  still = frames[poster].colors[bulb]
+  var text = circle_start(show, scene, bulb, still)
   if frames.all(frame => frame.colors[bulb] == still) { return text + "/>\n" }
 
   values = frames.map(frame => frame.colors[bulb].hex()).join(";")
+  prove values.bytes == steps_of(frames, bulb)
   text += `><animate attributeName="fill" calcMode="discrete" repeatCount="indefinite"`
   text + " dur=\"{show.timing.seconds()}s\" values=\"{values}\"/></circle>\n"
+}
+
+// Returns a bulb's tag, without its closing bracket.
+fn circle_start(show: Show, scene: View, bulb: Size, fill: Color) -> Text {
+  claim result.bytes.ends_with(` fill="`.bytes + hex_code(fill) + `"`.bytes)
+    or result.bytes.ends_with(` fill="`.bytes + hex_code(fill) + `" opacity="0.1"`.bytes)
+
+  position = show.bulbs[bulb].position
+  spot = scene.spot(position)
+  var text = "<circle cx=\"{spot.x.round_to(1)}\" cy=\"{spot.y.round_to(1)}\""
+  text += " r=\"{scenery.bulb_radius(scene)}\" fill=\"{fill.hex()}\""
+
+  // A little light gets round a trunk.
+  if is_hidden(position, show.trunks) { text += ` opacity="0.1"` }
+  text
+}
+
+// The rest is for claims. This lists a bulb's color in every frame.
+spec fn steps_of(frames: [Frame], bulb: Size) -> [u8] {
+  frames.map(frame => hex_code(frame.colors.get(bulb) else black)).join(";".bytes)
+}
+
+// Nothing calls this. It's here to claim that `write_svg` writes every bulb, in wiring order, after
+// five pieces of scenery and before four of the chart.
+pub fn pieces_written(show: Show, frames: [Frame]) -> List<List<u8>> {
+  spec scene = scenery.view_of(show)
+  spec poster = brightest(frames)
+  claim if succeeds {
+    result.size == 5 + show.bulbs.size + 4 and every bulb in 0..show.bulbs.size {
+      result[5 + bulb] == bulb_element(show, frames, scene, bulb, poster).bytes
+    }
+  }
+
+  var pieces = List<List<u8>>()
+  write_svg(show, frames, piece => {
+    invariant every bulb in 0..min(pieces.size - 5, show.bulbs.size) {
+      pieces[5 + bulb] == bulb_element(show, frames, scene, bulb, poster).bytes
+    }
+
+    pieces.push(piece)
+  })
+
+  pieces
 }
