@@ -32,6 +32,44 @@ test "bulbs are listed from a file or standard input, and printed or saved" with
   })
 }
 
+// The spiral goes clockwise from the front, and each quarter turn takes hypot(0.5, pi / 4) m of
+// wire.
+const two_supplies = """
+  show length=2 fps=1 ease=2
+  supply plug watts=1
+  supply yard watts=0.5
+  hook left at=0,2,0
+  hook right at=3,2,4
+  trunk oak at=6,0.25,1 radius=0.5 height=4
+  string eaves hooks=right,left supply=plug bulbs=2 watts=0.765
+  spiral wrap trunk=oak from=3 to=1 turns=-1 supply=yard bulbs=5 watts=0.765
+  glow early color=#640000 end=1
+  glow late color=#0000c8 start=1
+  """
+
+fn output_for(command: Str, show: Str) -> Text {
+  var output = ""
+  scenarios.run(main, autostart: false, () => {
+    output = run_command("{command} -", input: show).stdout
+  })
+
+  output
+}
+
+test "each bulb is listed with its own number, string, supply and place" with scenarios {
+  expect output_for("bulbs", two_supplies) == """
+    bulb,string,supply,along,x,y,z
+    0,eaves,plug,0.000,3.000,2.000,4.000
+    1,eaves,plug,5.000,0.000,2.000,0.000
+    2,wrap,yard,0.000,6.000,3.250,1.500
+    3,wrap,yard,0.931,5.500,2.750,1.000
+    4,wrap,yard,1.862,6.000,2.250,0.500
+    5,wrap,yard,2.793,6.500,1.750,1.000
+    6,wrap,yard,3.724,6.000,1.250,1.500
+
+    """
+}
+
 test "the table has each bulb's color in each frame" with scenarios {
   expected = """
     frame,seconds,bulb,string,red,green,blue

@@ -84,3 +84,51 @@ test "a wire meets each hook, and is as long as its points say" (
   expect shares.all(share => share < 1.001)
   expect math.sum(shares) > 496.9
 }
+
+// This asks what physics does, and uses none of the catenary's formulas. The sideways pull is the
+// same all along a hanging wire, so each equal piece's weight adds the same amount to its slope.
+test "a span hangs in balance, straight below the line between its hooks" {
+  gap: Point = vec3(each(0.4, 7, -3), each(0.0, 0.4, 7, -3), each(0.0, -3))
+  hooks: List<Point> = [vec3(1, 2, 3), vec3(1.0, 2, 3) + gap]
+  spare = each(0.001, 0.4, 3)
+  wire = if each(true, false) {
+    Wire.with_length(hooks, gap.length() + spare)
+  } else {
+    Wire.with_sag(hooks, spare)
+  }
+
+  distances = wire.even_distances(101)
+  points = distances.map(distance => wire.point_at(distance) - hooks[0])
+  expect points.all(point => (point.x * gap.z - point.z * gap.x).abs() < 1e-9)
+
+  // These are short enough to be straight, even at the bottom of a tight loop.
+  pieces =
+    distances.map(distance => wire.point_at(distance + 5e-6) - wire.point_at(distance - 5e-6))
+  expect pieces.all(piece => (piece.length() / 1e-5).is_near(1, 1e-6))
+
+  slopes = pieces.map(piece => piece.y / piece.xz().length())
+  turn = slopes[100] - slopes[0]
+  expect turn > 0
+  for at, slope in slopes {
+    expect ((slope - slopes[0]) / turn).is_near(F64(at) / 100, 1e-5)
+  }
+}
+
+// The spans are 5 m, 10 m and 1 m from hook to hook, and the last is straight down.
+fn unlike_spans() -> List<Point> {
+  [vec3(0, 2, 0), vec3(4, 5, 0), vec3(4, 5, 10), vec3(4, 4, 10)]
+}
+
+test "every span has the whole sag" {
+  wire = Wire.with_sag(unlike_spans(), 0.75)
+  points = wire.even_distances(20_001).map(distance => wire.point_at(distance))
+  middle: Point = each(vec3(2.0, 2.75, 0), vec3(4.0, 4.25, 5), vec3(4.0, 3.75, 10))
+  expect points.any(point => (point - middle).length() < 1e-3)
+}
+
+test "spans share the slack in proportion to their lengths" {
+  wire = Wire.with_length(unlike_spans(), 24)
+  for at, distance in [0.0, 7.5, 22.5, 24] {
+    expect is_near(wire.point_at(distance), unlike_spans()[at])
+  }
+}
