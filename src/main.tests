@@ -121,6 +121,56 @@ test "the power report says what's over, and what gives way" with scenarios {
   })
 }
 
+test "each supply is reported by itself, and each effect only while it plays" with scenarios {
+  expected = """
+    7 bulbs, 2 frames at 1 fps
+
+    Supply plug, limit 1 W
+      eaves has 2 bulbs on 5.00 m of wire, and its lowest is 2.00 m up.
+      The show draws up to 0.4 W, at 1.00 s, so nothing is dimmed.
+
+    Supply yard, limit 0.5 W
+      wrap has 5 bulbs on 3.72 m of wire, and its lowest is 1.25 m up.
+      The show asks for up to 1 W, at 1.00 s, and is over the limit on 1 frame.
+      After dimming it draws up to 0.5 W.
+      early isn't dimmed.
+      late dims to 50%.
+
+    """
+  expect output_for("power", two_supplies) == expected
+}
+
+fn circles_for(show: Str) -> List<Text> {
+  svg = output_for("svg", show)
+  svg.lines().filter(line => line.starts_with("<circle")).map(line => Text(line))
+}
+
+// The scene is 11 m wide and 3 m high, so it's drawn at 100 pixels to the meter.
+test "the picture has each bulb in its place, and never blends two frames" with scenarios {
+  show = """
+    show length=2 fps=1
+    supply plug watts=9
+    hook left at=0,1,0
+    hook middle at=8,3,0
+    hook right at=11,2,0
+    string steady hooks=left,middle supply=plug bulbs=3 watts=1
+    string flashing hooks=right,middle supply=plug bulbs=1 watts=1
+    glow base color=#010203,#a0b0c0
+    glow flash color=#100000 on=flashing start=1
+    """
+  expect circles_for(show) == [
+    `<circle cx="50" cy="250" r="2.5" fill="#010203"/>`,
+    `<circle cx="450" cy="150" r="2.5" fill="#a0b0c0"/>`,
+    `<circle cx="850" cy="50" r="2.5" fill="#010203"/>`,
+    `<circle cx="1000" cy="100" r="2.5" fill="#b0b0c0"><animate attributeName="fill" calcMode="discrete" repeatCount="indefinite" dur="2s" values="#a0b0c0;#b0b0c0"/></circle>`,
+  ]
+}
+
+test "the picture fades only the bulbs that are behind a trunk" with scenarios {
+  expect circles_for(two_supplies).map(circle => circle.contains("opacity"))
+    == [false, false, false, true, true, false, false]
+}
+
 test "each failure has its exit code, and leaves files alone" with scenarios {
   with_porch(() => {
     write_file("saved", "before")

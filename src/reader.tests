@@ -72,6 +72,39 @@ test "an effect's settings are read" {
   expect effect.priority == -3
 }
 
+test "a pattern's settings are read, or have the defaults that README.md gives" {
+  (line, pattern): (Str, Pattern) = each(
+    ("chase c", :chase(Chase { speed: 2, spacing: 2, tail: 1 })),
+    ("chase c speed=-3 spacing=5 tail=4", :chase(Chase { speed: -3, spacing: 5, tail: 4 })),
+    ("twinkle t", :twinkle(Twinkle { period: 1, chance: 0.3, seed: 0 })),
+    ("twinkle t period=2 density=100 seed=7", :twinkle(Twinkle { period: 2, chance: 1, seed: 7 })),
+    ("sweep s", :sweep(Sweep { period: 3, width: 2, extent: 4 })),
+    ("sweep s period=5 width=6", :sweep(Sweep { period: 5, width: 6, extent: 4 })),
+  )
+  expect read_effect(line).pattern == pattern
+}
+
+test "two twinkles differ unless they're given one seed" {
+  effects = read_show("{yard}\n{two_strings}\ntwinkle t\ntwinkle u").effects
+  expect effects[1].pattern == :twinkle(Twinkle { period: 1, chance: 0.3, seed: 1 })
+}
+
+test "a sweep can go up, or toward the street" {
+  (toward, distance) = each(("0,2,0", 3.0), ("0,0,1", 4.0), ("0,3,4", 5.0))
+  show = read_show("""
+    {yard}
+    hook far at=0,5,4
+    string a hooks=left,far supply=plug bulbs=2 watts=1
+    sweep s toward={toward}
+    """)
+  expect show.effects[0].targets[1].distance.is_near(distance, 1e-9)
+}
+
+test "ease is rounded up to whole frames" {
+  (ease, frames) = each(("0.001", 1), ("0.05", 1), ("0.051", 2), ("0.999", 20), ("1.001", 21))
+  expect read_show("{yard}\n{two_strings}\nshow ease={ease}").timing.ease_frames == frames
+}
+
 test "a show's length is rounded up to whole frames" {
   expect read_show("{yard}\n{two_strings}\nshow").timing == Timing {}
   expect read_show("{yard}\n{two_strings}\nshow length=0.1 fps=30 ease=0").timing
