@@ -37,9 +37,6 @@ pub fn find_ceilings(show: Show, supply: Size, layers: [Layer]) -> List<Gain> {
 
   for tier in 0..layers.size {
     invariant gains.size == layers.size and not is_safe(show, supply, layers, gains)
-    invariant every done in 0..tier {
-      gains[done] == 0 or not gives_light(show, supply, layers, done)
-    }
 
     invariant every each in 0..layers.size {
       gains[each] == full_gain
@@ -94,6 +91,8 @@ fn raise(show: Show, supply: Size, layers: [Layer], edit gains: List<Gain>, tier
   while too_high - fitting > 1 {
     invariant gains == (old gains).with_item_at(tier, gains[tier])
     invariant is_safe(show, supply, layers, (old gains).with_item_at(tier, fitting))
+
+    // The search ends with these two side by side, so no higher gain fits.
     invariant fitting < too_high
       and not is_safe(show, supply, layers, (old gains).with_item_at(tier, too_high))
 
@@ -230,8 +229,8 @@ proof fn dark_gains_draw_idle(show: Show, supply: Int, layers: [Layer], gains: [
   } by {
     if show.bulbs[at].supply == supply {
       dark_gains_give_nothing(layers, gains, at, :red, layers.size)
-      dark_gains_give_nothing(layers, gains, at, :green, layers.size)
-      dark_gains_give_nothing(layers, gains, at, :blue, layers.size)
+      dark_gains_give_nothing(layers, gains, at, :green, layers.size)  // The same goes for green,
+      dark_gains_give_nothing(layers, gains, at, :blue, layers.size)   // and for blue.
     }
   }
 }
@@ -305,7 +304,6 @@ proof fn best_is_allowance(show: Show, supply: Int, layers: [Layer], gains: [Gai
 
     if gains[tier] > 0 and gives_light(show, supply, layers, tier) {
       lower_gains_draw_less(show, supply, layers, giving_way(layers.size, tier, gains[tier]), gains)
-      prove has_room(show, supply, layers, tier, gains[tier])
     }
   }
 }
@@ -342,8 +340,6 @@ pub proof fn lower_tiers_go_dark(show: Show, supply: Int, layers: [Layer], tier:
   require 0 <= lower < tier < layers.size, allowance(show, supply, layers, tier) < full_gain
   require gives_light(show, supply, layers, lower)
   claim allowance(show, supply, layers, lower) == 0
-
-  prove not has_room(show, supply, layers, tier, full_gain)
 
   overload_forces(show, supply, layers, giving_way(layers.size, tier, full_gain), lower, 0)
   forced_is_over_allowance(show, supply, layers, lower, 0)

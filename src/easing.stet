@@ -95,7 +95,6 @@ pub proof fn ramps_are_gradual(gains: [Gain], step: Int, at: Int, other: Int) {
 
   // The other way round goes over the seam.
   steps_add_up(gains, step, late, last)
-  prove (gains[0] - gains[frame_before(0, gains.size)]).abs() <= step
   steps_add_up(gains, step, 0, early)
 }
 

@@ -48,7 +48,6 @@ pub fn Effect.paint(self, seconds: F64, edit colors: List<Color>) {
 
   if not @is_playing(seconds) { return }
   for at, target in @targets {
-    invariant colors.size == (old colors).size
     invariant every bulb in 0..colors.size, led: Led {
       value_of(colors[bulb], led) == min(
         value_of((old colors)[bulb], led) + light_of_targets(self, seconds, bulb, led, at),

@@ -43,7 +43,6 @@ pub fn layers_at(show: Show, frame: Size) -> List<Layer> {
 
     var layer = List.filled(show.bulbs.size, black)
     for at, effect in show.effects {
-      invariant layer.size == show.bulbs.size
       invariant every bulb in 0..layer.size, led: Led {
         value_of(layer[bulb], led)
           == min(light_at_priority(show.effects[..at], seconds, priority, bulb, led), 255)
@@ -59,7 +58,6 @@ pub fn layers_at(show: Show, frame: Size) -> List<Layer> {
     asked(layers, bulb, led) == min(light_of_all(show.effects, seconds, bulb, led), 255)
   } by {
     tiers_add_up(show, frame, layers, priorities(show), bulb, led, layers.size)
-    all_are_listed(show.effects, seconds, priorities(show)[..layers.size], bulb, led)
   }
 
   layers

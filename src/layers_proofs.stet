@@ -18,12 +18,6 @@ spec fn light_of_listed(
   })
 }
 
-proof fn all_are_listed(effects: [Effect], seconds: F64, listed: [Int], bulb: Int, led: Led) {
-  require every effect in effects { listed.has(effect.priority) }
-  claim light_of_listed(effects, seconds, listed, bulb, led)
-    == light_of_all(effects, seconds, bulb, led)
-}
-
 proof fn tiers_add_up(
   show: Show,
   frame: Size,

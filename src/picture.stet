@@ -59,7 +59,6 @@ fn bulb_element(show: Show, frames: [Frame], scene: View, bulb: Size, poster: Si
   if frames.all(frame => frame.colors[bulb] == still) { return text + "/>\n" }
 
   values = frames.map(frame => frame.colors[bulb].hex()).join(";")
-  prove values.bytes == steps_of(frames, bulb)
   text += `><animate attributeName="fill" calcMode="discrete" repeatCount="indefinite"`
   text + " dur=\"{show.timing.seconds()}s\" values=\"{values}\"/></circle>\n"
 }
@@ -96,13 +95,7 @@ pub fn pieces_written(show: Show, frames: [Frame]) -> List<List<u8>> {
   }
 
   var pieces = List<List<u8>>()
-  write_svg(show, frames, piece => {
-    invariant every bulb in 0..min(pieces.size - 5, show.bulbs.size) {
-      pieces[5 + bulb] == bulb_element(show, frames, scene, bulb, poster).bytes
-    }
-
-    pieces.push(piece)
-  })
+  write_svg(show, frames, piece => pieces.push(piece))
 
   pieces
 }

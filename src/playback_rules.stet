@@ -60,6 +60,7 @@ pub proof fn less_important_give_way_first(show: Show, supply: Size, tier: Size,
     } by {
       (layers, rise) = (layers_at(show, other), ramp(show, frame, other))
       if allowance(show, supply, layers, tier) + rise <= gains[tier] < full_gain {
+        // What's left of the gain, without the ramp, is at least what that frame allows.
         allowance_is_forced(show, supply, layers, tier, gains[tier] - rise)
         prove every lower in 0..tier {
           if gives_light(show, supply, layers, lower) {

@@ -71,14 +71,7 @@ pub fn pieces_written(show: Show, frames: [Frame]) -> List<List<u8>> {
   }
 
   var pieces = List<List<u8>>()
-  write_colors(show, frames, piece => {
-    invariant every number in 0..pieces.size - 1 {
-      number < frames.size
-        and pieces[1 + number] == frame_rows(show, number, frames[number].colors).bytes
-    }
-
-    pieces.push(piece)
-  })
+  write_colors(show, frames, piece => pieces.push(piece))
 
   pieces
 }
