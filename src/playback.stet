@@ -127,19 +127,6 @@ pub fn play(show: Show) -> List<Frame> {
     )
   }
 
-  prove every supply in 0..show.supplies.size, tier in 0..tiers, frame in 0..plan.size {
-    any other in 0..plan.size {
-      plan[frame][supply][tier] >= limits[other][supply][tier] + ramp(show, frame, other)
-    }
-  } by {
-    called_for_by_ramp(
-      show,
-      limits.map(gains => gains[supply][tier]),
-      frame,
-      plan[frame][supply][tier],
-    )
-  }
-
   var frames = List<Frame>()
   for frame, gains in plan {
     invariant frames.size == frame
@@ -158,8 +145,21 @@ pub fn play(show: Show) -> List<Frame> {
       or lights_overload(show, supply, layers_at(show, frame), tier)
   }
 
-  prove every supply in 0..show.supplies.size, tier in 0..tiers, frame in 0..frames.size {
-    limits[frame][supply][tier] == allowance(show, supply, layers_at(show, frame), tier)
+  // A gain is on the ramp from some frame's ceiling, which is that frame's allowance.
+  prove every supply in 0..show.supplies.size, tier in 0..tiers {
+    every frame in 0..frames.size {
+      any other in 0..frames.size {
+        frames[frame].gains[supply][tier]
+          >= allowance(show, supply, layers_at(show, other), tier) + ramp(show, frame, other)
+      }
+    }
+  } by {
+    ceilings = limits.map(gains => gains[supply][tier])
+    prove every other in 0..frames.size {
+      ceilings[other] == allowance(show, supply, layers_at(show, other), tier)
+    }
+
+    called_for_by_ramp(show, ceilings, frame, frames[frame].gains[supply][tier])
   }
 
   prove every frame in 0..frames.size, supply in 0..show.supplies.size {
