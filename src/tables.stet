@@ -34,16 +34,6 @@ fn frame_rows(show: Show, number: Size, colors: [Color]) -> Text {
   text
 }
 
-spec fn rows(show: Show, when: Str, colors: [Color], bulbs: Int) -> [u8] {
-  if bulbs <= 0 { return [] }
-  bulb = bulbs - 1
-  color = colors.get(bulb) else return []
-  rows(show, when, colors, bulb)
-    + "{when},{bulb},".bytes
-    + string_name(show.strings, bulb)
-    + ",{color.red},{color.green},{color.blue}\n".bytes
-}
-
 // Writes a row for each bulb, in wiring order, that says where it is.
 pub fn write_positions(show: Show, add: fn([u8]) fails io.Error) {
   add("bulb,string,supply,along,x,y,z\n")
@@ -60,6 +50,17 @@ pub fn write_positions(show: Show, add: fn([u8]) fails io.Error) {
 fn meters(length: F64) -> Text { (length.round_to(3) + 0).to_fixed(3) }
 
 expect meters(-0.0001) == "0.000"
+
+// The rest is for claims. These are a frame's rows for its first few bulbs.
+spec fn rows(show: Show, when: Str, colors: [Color], bulbs: Int) -> [u8] {
+  if bulbs <= 0 { return [] }
+  bulb = bulbs - 1
+  color = colors.get(bulb) else return []
+  rows(show, when, colors, bulb)
+    + "{when},{bulb},".bytes
+    + string_name(show.strings, bulb)
+    + ",{color.red},{color.green},{color.blue}\n".bytes
+}
 
 // Nothing calls this. It's here to claim what `write_colors` writes.
 pub fn pieces_written(show: Show, frames: [Frame]) -> List<List<u8>> {
