@@ -1,7 +1,9 @@
 # Notes
 
 ## Open questions
-None.
+- Should an `ease` of one frame or less be refused, or stretched to two frames? Rule 5 lets dimming
+  jump only at `ease=0`, but `ease=0.05` at 20 fps also goes from full to dark in one frame. For now
+  it's accepted, since that's the time that was asked for.
 
 ## Rules that must always hold
 1. Every bulb has exactly one whole-number color in every frame, listed in wiring order.
@@ -22,12 +24,14 @@ None.
 - A show loops, so an overload at its start is eased into from its end, and the other way round.
 - During a ramp, a higher priority can start to dim before a lower one is quite dark. It's dimmed
   more than the lower one only while it eases for a frame in which the lower gives that supply no light.
+- How far a priority gives way in a frame is worked out with the more important ones at full. If one
+  of those is easing for another frame, the power that this frees goes unused.
 - A priority lights a bulb if its effects, before dimming, give any channel at least 1. That counts
   even if the light costs nothing, because the channel is already at 255 or the bulb has `watts=0`.
 - Dimming has 10,000 levels, and a ramp moves a whole number of them in each frame. That's rounded
   up, so a ramp of hundreds of frames is a little quicker than `ease`, and none exceeds 10,000 frames.
 - A draw that equals the limit is within it. The report rounds watts up to the milliwatt.
-- A show's length is rounded up to whole frames. Frames and bulbs are numbered from 0.
+- A show's length and `ease` are rounded up to whole frames. Frames and bulbs are numbered from 0.
 - An effect plays in the frames from its start until just before its end, so one that falls between
   two frames isn't seen. It may end after the show does, but not start there.
 - A chase treats its strings as joined end to end, in the order that `on` lists them.

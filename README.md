@@ -67,26 +67,46 @@ whether its effects are over, not begun, on other supplies or just dark. Effects
 dim together. The picture charts the result.
 
 ## What's proved, and what's tested
-**Proved,** for the frames that any show plays:
-- Every bulb has exactly one whole-number color in every frame.
-- No supply exceeds its limit on any frame, by the model of power in NOTES.md.
-- Bulbs on a supply that stays within its limit throughout get exactly the colors that the effects
-  add up to.
-- From one frame to the next, a priority's dimming level moves by at most one frame's share of `ease`
-  (rounded up to 0.01%), even where the show loops. That the colors follow it is only tested.
-- A priority's dimming level on a supply is below full only within `ease` of a frame that's over that
-  supply's limit, and in which the priority lights that supply's bulbs.
-- Before the ramps are added, a priority is dimmed in a frame only if all lower ones that light the
-  supply's bulbs in it are switched off.
+**Proved,** for any show that's read and played to its end. The numbers are the rules in NOTES.md.
+- (1) Every bulb has exactly one whole-number color in every frame. The bulbs go string by string,
+  in the order of the file's lines, and the table has a row for each in that order, frame by frame.
+- Each effect's light is counted once, at its own priority, from its start until just before its
+  end. A bulb's color is the sum of the priorities' light, each at its dimming level on that bulb's
+  supply.
+- (2) No supply exceeds its limit on any frame, by the model of power in NOTES.md. A show is refused
+  if a supply can't feed its bulbs when they're dark, and in any other, dimming always finds a fit.
+- (3) Bulbs on a supply that stays within its limit throughout get exactly the colors that the
+  effects add up to.
+- (4) A priority is dimmed no further than some frame calls for. It lights that frame, and if it
+  ramped there at full speed from one level brighter, the frame would be over, even with all less
+  important priorities off (and the more important at full). The less important ones that light that
+  frame are dark in it, and are dimmed at least as much along the ramp.
+- (5) From one frame to the next, a priority's dimming level moves by at most one frame's share of
+  `ease` (rounded up to 0.01%), even where the show loops. That moves a channel by no more than the
+  same share of its priorities' light, rounded up. An effect's own changes can still be sudden.
+- (6) A string's bulbs are at even distances along its wire, from one end to the other, to a
+  trillionth of its length. That's for any wire from a micron to 1e30 m long.
+- (7) The table's rows, and the colors listed for each bulb in the picture, are the colors that were
+  played.
+- (8) A priority's dimming level on a supply is below full only within `ease` of a frame that's over
+  that supply's limit, and in which the priority lights that supply's bulbs.
 
-**Only tested:** reading the show, where the bulbs hang, what each effect paints and at which
-priority, and writing the table and the picture, in wiring order and with the same colors. So is
-that a lower priority is still dimmed at least as much as a higher one once the ramps are added,
-unless the higher is easing for a frame that the lower doesn't light, and that nothing is dimmed
-further or longer than needed. A script checks the order, the limits and the colors again from the
-output alone, on 1,800 bulbs.
+**Where the proofs stop, and tests take over:**
+- Reading each line's words and numbers, such as a string's supply and watts, an effect's bulbs and
+  priority, and how many frames `length` and `ease` come to. That a good show isn't refused is only
+  tested too.
+- The color that a glow, chase, twinkle or sweep gives one bulb at one moment.
+- The wire's shape: its length, and the point that's a given distance along it. Tests check that it
+  meets its hooks, has the sag or length that was asked for, and hangs in balance.
+- Where the picture draws each bulb, how it's timed, and the scenery. The chart and the `power` and
+  `bulbs` commands are only tested too, and so is printing or saving the output. No test runs a
+  browser.
 
-**Checked at run time:** a supply that can't feed its bulbs even when they're dark is refused.
+A script also checks the order, the limits and the colors from the output alone, on 1,800 bulbs.
+
+**Checked at run time:** indexes and arithmetic that the compiler couldn't prove safe, and that an
+effect's level is from 0 to 1. A failure stops the program. Tests with extreme and damaged shows
+find none.
 
 The frames are held in memory, at about 3 bytes for each bulb in each frame. Ten minutes of 3,600
 bulbs at 30 fps takes about 30 seconds and 200 MB. The SVG takes 8 bytes for each, so for a browser
