@@ -185,6 +185,14 @@ test "each failure has its exit code, and leaves files alone" with scenarios {
   })
 }
 
+test "a show on standard input isn't overwritten by its own output" with scenarios {
+  with_porch(() => {
+    expect run_command("bulbs - -o porch", input: porch)
+      == CommandResult { exit_code: 2, stderr: "lights: --out would overwrite the show\n" }
+    expect read_file("porch") == porch
+  })
+}
+
 test "a reader that goes away ends the tool with 141" with scenarios {
   with_porch(() => {
     process = start_command("bulbs porch")
