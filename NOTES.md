@@ -46,4 +46,6 @@
 - So that the arithmetic can't overflow, numbers are within a million of zero, and a bulb draws at
   most 1,000 W. `fps` is at most 1,000. Watts, `ease` and the show's length have at most three
   decimal places. Sizes and periods are at least 0.001.
-- An unknown setting is a mistake, and `--out` may not be the show's own file.
+- An unknown setting is a mistake.
+- `--out` may not be the show's own file. For a show from standard input or a pipe, that's any file
+  with the same bytes, so one that's changed on its way through the pipe isn't protected.

@@ -49,11 +49,24 @@ fn load(file: cli.FileOrDash, output: Output) -> Show {
 }
 
 fn read_input(file: cli.FileOrDash, output: Output) -> List<u8> {
-  if file.path() is some(path) and output.out is some(out) and io.is_same_file(path, out.path()) {
+  bytes = io.reader_or_stdin(file.path()).read_all()
+  if output.out is some(out) and is_source(out.path(), file, bytes) {
     fail Failure { exit_code: 2, message: "--out would overwrite the show" }
   }
 
-  io.reader_or_stdin(file.path()).read_all()
+  bytes
+}
+
+// Whether `out` is where these bytes were read from. Standard input or a pipe doesn't say which
+// file feeds it, so then any file that has the same bytes counts.
+fn is_source(out: Path, input: cli.FileOrDash, bytes: [u8]) -> Bool {
+  if input.path() is some(path) {
+    if io.is_same_file(path, out) { return true }
+    if io.stat(path) is some(stat) and stat.kind is :file { return false }
+  }
+
+  stat = io.stat(out) else return false
+  stat.kind is :file and stat.size == bytes.size and io.read(out) == bytes
 }
 
 fn run(command: Command) {

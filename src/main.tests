@@ -193,6 +193,14 @@ test "a show on standard input isn't overwritten by its own output" with scenari
   })
 }
 
+test "a copy of a show that's read by name can be replaced" with scenarios {
+  with_porch(() => {
+    write_file("spare", porch)
+    expect run_command("bulbs porch -o spare") == CommandResult {}
+    expect read_file("spare") == positions
+  })
+}
+
 test "a reader that goes away ends the tool with 141" with scenarios {
   with_porch(() => {
     process = start_command("bulbs porch")
