@@ -31,5 +31,11 @@ expect_text bulbs.csv 1,eaves,plug,2.081,2.000,1.500,0.000
 expect_exit 2 "$PROGRAM" bulbs missing
 expect_text err 'no such file or folder'
 
+# An output that can't even be looked at is still the output's fault.
+ln -s loop loop
+expect_exit 3 "$PROGRAM" bulbs porch.show --out loop
+expect_exit 3 "$PROGRAM" bulbs - --out loop < porch.show
+expect_exit 2 "$PROGRAM" bulbs loop --out bulbs.csv
+
 expect_exit 0 "$PROGRAM" --help
 expect_text out usage
