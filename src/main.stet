@@ -37,8 +37,12 @@ fn load(file: cli.FileOrDash, output: Output) -> Show {
     can_idle(result) and is_wired(result.strings, result.bulbs.size)
   }
 
-  bytes = read_input(file, output) catch io.Error(e) {
+  bytes = io.reader_or_stdin(file.path()).read_all() catch io.Error(e) {
     fail Failure { exit_code: 2, message: "{e}" }
+  }
+
+  if output.out is some(out) and is_source(out.path(), file, bytes) {
+    fail Failure { exit_code: 2, message: "--out would overwrite the show" }
   }
 
   text = bytes.utf8() else fail Failure { exit_code: 1, message: "the show isn't UTF-8 text" }
@@ -46,15 +50,6 @@ fn load(file: cli.FileOrDash, output: Output) -> Show {
     place = if mistake.line is some(line) { "line {line}: " } else { "" }
     fail Failure { exit_code: 1, message: "{place}{mistake.message}" }
   }
-}
-
-fn read_input(file: cli.FileOrDash, output: Output) -> List<u8> {
-  bytes = io.reader_or_stdin(file.path()).read_all()
-  if output.out is some(out) and is_source(out.path(), file, bytes) {
-    fail Failure { exit_code: 2, message: "--out would overwrite the show" }
-  }
-
-  bytes
 }
 
 // Whether `out` is where these bytes were read from. Standard input or a pipe doesn't say which
