@@ -1,3 +1,5 @@
+import ./reader { read_show }
+
 const red = Color { red: 200, green: 0, blue: 0 }
 const blue = Color { red: 0, green: 0, blue: 200 }
 
@@ -53,6 +55,21 @@ test "a chase's comets keep their colors, and trail their tails" {
   backward = effect_of(:chase(Chase { speed: -2, spacing: 4, tail: 2 }))
   expect backward.values_at(1) == [200, 50, 0, 0, -200]
   expect backward.values_at(1.5) == [50, 0, 0, -200, -50]
+}
+
+// The bulbs are 10 cm apart, and the comets move 10 cm in each frame.
+test "a marquee lights every fourth bulb in every frame" {
+  show = read_show("""
+    supply plug watts=100
+    hook left at=0,2,0
+    hook right at=4,2,0
+    string eaves hooks=left,right supply=plug bulbs=41 watts=1
+    chase marquee color=#c80000 spacing=0.4 tail=0.1
+    """)
+  for frame in 0..show.timing.frames {
+    expect show.effects[0].values_at(show.timing.seconds_at(frame))
+      == List.filled_by(41, bulb => if bulb % 4 == frame % 4 { 200 } else { 0 })
+  }
 }
 
 test "a sweep enters from outside, crosses, and comes again in the next color" {
