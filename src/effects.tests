@@ -72,6 +72,44 @@ test "a marquee lights every fourth bulb in every frame" {
   }
 }
 
+// Lengths are in tenths of a meter, and times in tenths of a second. Few of those are exact as
+// floats, and they often put a comet's head right on a bulb.
+type Tenths = Int where 1 <= it <= 12
+type Speed = Int where -5 <= it <= 5
+
+fn decimal(tenths: Int) -> F64 { F64(tenths) / 10 }
+
+test "a chase gives the colors that exact arithmetic does" (
+  gaps: [Tenths; 2],
+  speed: Speed,
+  tail: Tenths,
+  unlit: Tenths?,
+  start: Tenths,
+) {
+  spacing = tail + (unlit else 0)
+  shape = "spacing={decimal(spacing)} tail={decimal(tail)}"
+  show = read_show("""
+    show length=600 fps=10
+    supply plug watts=100
+    hook left at=0.1,2,0
+    hook right at=0.8,2,0
+    string a hooks=left,right length={decimal(7 * gaps[0])} supply=plug bulbs=8 watts=1
+    string b hooks=right,left length={decimal(7 * gaps[1])} supply=plug bulbs=8 watts=1
+    chase c color=#c80000,#0000c8 start={decimal(start)} speed={speed} {shape}
+    """)
+  for frame in [start, start + 1, start + 2, 33, 34, 5998, 5999] {
+    for bulb, value in show.effects[0].values_at(show.timing.seconds_at(frame)) {
+      along = min(bulb, 7) * gaps[0] + max(bulb - 8, 0) * gaps[1]
+      passed = speed.abs() * (frame - start) - if speed < 0 { -along } else { along }
+      left = max(tail - passed.floor_mod(spacing), 0)
+      full = if passed.floor_div(spacing).floor_mod(2) == 0 { 200 } else { -200 }
+
+      // The value is the nearest whole number to full * (left / tail)^2.
+      expect 2 * (value * tail * tail - full * left * left).abs() <= tail * tail
+    }
+  }
+}
+
 test "a sweep enters from outside, crosses, and comes again in the next color" {
   sweep = effect_of(:sweep(Sweep { period: 4, width: 4, extent: 4 }))
   expect sweep.values_at(1) == [0, 0, 0, 0, 0]
