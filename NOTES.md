@@ -34,7 +34,8 @@
 - A show's length and `ease` are rounded up to whole frames. Frames and bulbs are numbered from 0.
 - An effect plays in the frames from its start until just before its end, so one that falls between
   two frames isn't seen. It may end after the show does, but not start there.
-- A chase treats its strings as joined end to end, in the order that `on` lists them.
+- A chase treats its strings as joined end to end, in the order that `on` lists them. A comet's
+  head that's within a micron of a bulb is on it.
 - A list of colors goes by bulb in a glow, by comet in a chase, by pass in a sweep, and at random in
   a twinkle. A twinkle's default seed is its position among the effects, so output always repeats.
 - A string with a `length` shares its slack among its spans in proportion to their lengths, and is

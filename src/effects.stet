@@ -81,9 +81,13 @@ fn Effect.fade_level(self, seconds: F64) -> F64 {
   if from_edge >= @fade { 1 } else { from_edge / @fade }
 }
 
+// A bulb goes from dark to its brightest as a comet's head reaches it, and round numbers often put
+// a head right on a bulb. So that rounding can't leave it short, one within a micron has arrived.
 fn Chase.shade(self, distance: F64, elapsed: F64) -> Shade {
   forward = if @speed < 0 { -distance } else { distance }
-  (comet, past) = whole_and_fraction((@speed.abs() * elapsed - forward) / @spacing)
+  comets = (@speed.abs() * elapsed - forward) / @spacing
+  is_on_head = (comets - comets.round()).abs() * @spacing < 1e-6
+  (comet, past) = whole_and_fraction(if is_on_head { comets.round() } else { comets })
   left = max(1 - past * @spacing / @tail, 0)
   Shade { level: left * left, turn: comet }
 }
