@@ -4,6 +4,7 @@
 import csv
 import json
 import os
+import random
 import re
 import shutil
 import subprocess
@@ -33,6 +34,23 @@ onload = () => {
   }));
 };
 """
+
+
+def crowded_show(seed):
+    """Returns a show whose strings share hooks and a trunk. It stays the same for 199 seconds."""
+    rng = random.Random(seed)
+    lines = ["show length=200 fps=1", "supply plug watts=1000", "box from=0,0,0 to=3,2,1 color=ice"]
+    lines += ["trunk oak at=2,0,2 radius=0.2 height=2"]
+    lines += [f"hook h{n} at={rng.randint(0, 9)},{rng.randint(1, 3)},{n}" for n in range(3)]
+    for n in range(6):
+        hooks = ",".join(rng.sample(["h0", "h1", "h2"], rng.randint(2, 3)))
+        string = f"string s{n} hooks={hooks} sag={rng.choice([0, 0.3])}"
+        spiral = f"spiral s{n} trunk=oak turns={rng.choice([-5, 5])}"
+        count = rng.choice([2, 21, 150])
+        lines.append(f"{rng.choice([string, string, spiral])} supply=plug bulbs={count} watts=1")
+        colors = rng.choices(["#000000", f"#{rng.getrandbits(24):06x}", "white", "red"], k=3)
+        lines.append(f"glow g{n} on=s{n} color={','.join(colors)} end={rng.choice([199, 200])}")
+    return "\n".join(lines)
 
 
 def run(command, show):
@@ -67,7 +85,7 @@ if not BROWSER:
         file.write("Chromium isn't installed")
     sys.exit()
 
-shows = [SHARED_HOOKS]
+shows = [SHARED_HOOKS] + [crowded_show(seed) for seed in range(12)]
 pictures = [run("svg", show) for show in shows]
 faults = []
 for number, (show, picture, pixels) in enumerate(zip(shows, pictures, draw(pictures), strict=True)):
