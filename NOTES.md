@@ -41,7 +41,8 @@
 - A string with a `length` shares its slack among its spans in proportion to their lengths, and is
   refused if it can't reach. A string with one bulb has it in the middle.
 - Wires pass through the ground and the house. The report gives the height of each string's lowest bulb.
-- In the picture, only trunks hide bulbs. A viewer that can't animate shows the brightest frame.
+- In the picture, only trunks hide bulbs. Where bulbs overlap, each channel shows the brightest of
+  them. A viewer that can't animate shows the brightest frame.
 - A name starts with a letter, and has only letters, digits, - and _. Anything printable outside
   ASCII counts as a letter.
 - So that the arithmetic can't overflow, numbers are within a million of zero, and a bulb draws at

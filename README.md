@@ -99,10 +99,11 @@ dim together. The picture charts the result.
 - The wire's shape: its length, and the point that's a given distance along it. Tests check that it
   meets its hooks, has the sag or length that was asked for, and hangs in balance.
 - Where the picture draws each bulb, how it's timed, and the scenery. The chart and the `power` and
-  `bulbs` commands are only tested too, and so is printing or saving the output. No test runs a
-  browser.
+  `bulbs` commands are only tested too, and so is printing or saving the output.
 
 A script also checks the order, the limits and the colors from the output alone, on 1,800 bulbs.
+Another has Chromium, if it's installed, draw a first frame, and checks that no bulb looks darker
+than the table says. No test watches the animation.
 
 **Checked at run time:** indexes and arithmetic that the compiler couldn't prove safe, and that an
 effect's level is from 0 to 1. A failure stops the program. Tests with extreme and damaged shows

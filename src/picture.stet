@@ -21,6 +21,14 @@ const glow_filter = """
 
   """
 
+// Where bulbs overlap, each channel shows the brightest of them, so that none hides another.
+const bulb_layer = """
+
+  <style>#bulbs circle \{ mix-blend-mode: lighten }</style>
+  <g id="bulbs" filter="url(#glow)" style="mix-blend-mode:screen">
+
+  """
+
 // This is written a bulb at a time, since the whole of it can be very large.
 pub fn write_svg(show: Show, frames: [Frame], add: fn([u8]) fails io.Error) {
   scene = scenery.view_of(show)
@@ -29,7 +37,7 @@ pub fn write_svg(show: Show, frames: [Frame], add: fn([u8]) fails io.Error) {
   add("viewBox=\"0 0 {view.width} {height}\">\n<title>String lights preview</title>\n")
   add(glow_filter)
   add(scenery.draw(show, scene).xml())
-  add("\n<g filter=\"url(#glow)\" style=\"mix-blend-mode:screen\">\n")
+  add(bulb_layer)
   poster = brightest(frames)
   for bulb in 0..show.bulbs.size { add(bulb_element(show, frames, scene, bulb, poster)) }
   add("</g>\n")
