@@ -140,6 +140,25 @@ test "each supply is reported by itself, and each effect only while it plays" wi
   expect output_for("power", two_supplies) == expected
 }
 
+// The wave has left the porch for the tree before the flash puts the candle out.
+test "an effect isn't reported as dimmed while its light is elsewhere" with scenarios {
+  show = """
+    show length=4 fps=1 ease=0
+    supply plug watts=0.75
+    supply yard watts=9
+    hook left at=0,2,0
+    hook right at=2,2,0
+    trunk oak at=3,0,0 radius=0.1 height=2
+    string eaves hooks=left,right supply=plug bulbs=1 watts=0.765
+    spiral wrap trunk=oak turns=2 supply=yard bulbs=1 watts=0.765
+    sweep wave color=blue period=4 width=2
+    glow candle color=#100000 on=eaves
+    glow flash color=white on=eaves start=3 priority=1
+    """
+  expect output_for("table", show).contains("\n1,1.000,0,eaves,36,70,255\n")
+  expect output_for("power", show).contains("  wave isn't dimmed.\n  candle dims to 0%.\n")
+}
+
 fn circles_for(show: Str) -> List<Text> {
   svg = output_for("svg", show)
   svg.lines().filter(line => line.starts_with("<circle")).map(line => Text(line))
