@@ -1,5 +1,5 @@
 // Says in words what each supply feeds, what it draws, and which effects are dimmed for it.
-import ./effects { Effect }
+import ./effects { Effect, light_from }
 import ./layers { Gain, full_gain, priorities }
 import ./meter { Readings, peak_frame }
 import ./playback { Frame }
@@ -57,6 +57,17 @@ fn describe_power(show: Show, frames: [Frame], supply: Size, readings: Readings)
 
 // Only the frames in which the effect plays count.
 fn lowest_gain(show: Show, frames: [Frame], supply: Size, effect: Effect) -> Gain {
+  // The effect's light on this supply is dimmed this far in some frame, and never further.
+  claim every number in 0..frames.size {
+    if shines(show, supply, effect, number) {
+      gain_of(show, frames[number], supply, effect) is some(gain) and result <= gain
+    }
+  }
+
+  claim result == full_gain or any number in 0..frames.size {
+    shines(show, supply, effect, number) and result == gain_of(show, frames[number], supply, effect)
+  }
+
   tier = priorities(show).find(effect.priority) else panic("every priority has a tier")
   var lowest: Gain = full_gain
   for number, frame in frames {
@@ -66,4 +77,19 @@ fn lowest_gain(show: Show, frames: [Frame], supply: Size, effect: Effect) -> Gai
   }
 
   lowest
+}
+
+// The rest is for claims. This says whether an effect, before dimming, lights a supply's bulbs.
+spec fn shines(show: Show, supply: Size, effect: Effect, frame: Int) -> Bool {
+  seconds = F64(frame) / F64(show.timing.fps)
+  any at in 0..show.bulbs.size {
+    show.bulbs[at].supply == supply
+      and (light_from(effect, seconds, at, :red) > 0
+        or light_from(effect, seconds, at, :green) > 0
+        or light_from(effect, seconds, at, :blue) > 0)
+  }
+}
+
+spec fn gain_of(show: Show, frame: Frame, supply: Size, effect: Effect) -> Gain? {
+  frame.gains.get(supply)?.get(try priorities(show).find(effect.priority))
 }
