@@ -31,6 +31,7 @@
 - Dimming has 10,000 levels, and a ramp moves a whole number of them in each frame. That's rounded
   up, so a ramp of hundreds of frames is a little quicker than `ease`, and none exceeds 10,000 frames.
 - A draw that equals the limit is within it. The report rounds watts up to the milliwatt.
+- The report gives each effect's lowest level, over the frames in which it lights that supply's bulbs.
 - A show's length and `ease` are rounded up to whole frames. Frames and bulbs are numbered from 0.
 - An effect plays in the frames from its start until just before its end, so one that falls between
   two frames isn't seen. It may end after the show does, but not start there.

@@ -90,6 +90,8 @@ dim together. The picture charts the result.
   played.
 - (8) A priority's dimming level on a supply is below full only within `ease` of a frame that's over
   that supply's limit, and in which the priority lights that supply's bulbs.
+- The level that `power` works out for an effect on a supply is the lowest that it has in any frame
+  in which it lights that supply's bulbs.
 
 **Where the proofs stop, and tests take over:**
 - Reading each line's words and numbers, such as a string's supply and watts, an effect's bulbs and
@@ -98,8 +100,8 @@ dim together. The picture charts the result.
 - The color that a glow, chase, twinkle or sweep gives one bulb at one moment.
 - The wire's shape: its length, and the point that's a given distance along it. Tests check that it
   meets its hooks, has the sag or length that was asked for, and hangs in balance.
-- Where the picture draws each bulb, how it's timed, and the scenery. The chart and the `power` and
-  `bulbs` commands are only tested too, and so is printing or saving the output.
+- Where the picture draws each bulb, how it's timed, and the scenery. The chart, the rest of `power`,
+  and `bulbs` are only tested too, and so is printing or saving the output.
 
 A script also checks the order, the limits and the colors from the output alone, on 1,800 bulbs.
 Another has Chromium, if it's installed, draw a first frame, and checks that no bulb looks darker

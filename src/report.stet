@@ -1,4 +1,5 @@
 // Says in words what each supply feeds, what it draws, and which effects are dimmed for it.
+import ./color { black }
 import ./effects { Effect, light_from }
 import ./layers { Gain, full_gain, priorities }
 import ./meter { Readings, peak_frame }
@@ -55,7 +56,8 @@ fn describe_power(show: Show, frames: [Frame], supply: Size, readings: Readings)
   text
 }
 
-// Only the frames in which the effect plays count.
+// Only the frames in which the effect lights this supply's bulbs count. In the others, its priority
+// may be dimmed for the sake of another effect.
 fn lowest_gain(show: Show, frames: [Frame], supply: Size, effect: Effect) -> Gain {
   // The effect's light on this supply is dimmed this far in some frame, and never further.
   claim every number in 0..frames.size {
@@ -71,12 +73,25 @@ fn lowest_gain(show: Show, frames: [Frame], supply: Size, effect: Effect) -> Gai
   tier = priorities(show).find(effect.priority) else panic("every priority has a tier")
   var lowest: Gain = full_gain
   for number, frame in frames {
-    if effect.is_playing(show.timing.seconds_at(number)) {
-      lowest = min(lowest, frame.gains[supply][tier])
-    }
+    gain = frame.gains[supply][tier]
+    if gain < lowest and is_shining(show, supply, effect, number) { lowest = gain }
   }
 
   lowest
+}
+
+fn is_shining(show: Show, supply: Size, effect: Effect, frame: Size) -> Bool {
+  claim result == shines(show, supply, effect, frame)
+
+  seconds = show.timing.seconds_at(frame)
+  if not effect.is_playing(seconds) { return false }
+  var colors = List.filled(show.bulbs.size, black)
+  effect.paint(seconds, edit colors)
+  for at, bulb in show.bulbs {
+    if bulb.supply == supply and colors[at] != black { return true }
+  }
+
+  false
 }
 
 // The rest is for claims. This says whether an effect, before dimming, lights a supply's bulbs.
