@@ -2,8 +2,15 @@
 
 ## Open questions
 - Should an `ease` of one frame or less be refused, or stretched to two frames? Rule 5 lets dimming
-  jump only at `ease=0`, but `ease=0.05` at 20 fps also goes from full to dark in one frame. For now
-  it's accepted, since that's the time that was asked for.
+  jump only at `ease=0`, but `ease=0.05` at 20 fps also goes from full to dark in one frame, and so
+  does the default `ease` at `fps=1`. For now it's accepted, since that's the time that was asked for.
+- Should the picture's glow be toned down? It's added on top of each bulb, as in a photograph taken
+  at night. So the middle of a white bulb looks fully white from about 40% up, or from 25% on a
+  dense string, and dimming above that shows only in the halo and the chart. For now rule 7 is read
+  as being about the colors before the glow. Keeping it off the bulbs would look truer, but flatter.
+- Should a lower priority get the power that a higher one frees by easing for another frame? For now
+  it doesn't, so it can be held at 25% in a frame that has room for all of it, which stretches rule 4.
+  Giving it back would make the lower one brighten just as the higher one fades.
 
 ## Rules that must always hold
 1. Every bulb has exactly one whole-number color in every frame, listed in wiring order.
@@ -29,7 +36,8 @@
 - A priority lights a bulb if its effects, before dimming, give any channel at least 1. That counts
   even if the light costs nothing, because the channel is already at 255 or the bulb has `watts=0`.
 - Dimming has 10,000 levels, and a ramp moves a whole number of them in each frame. That's rounded
-  up, so a ramp of hundreds of frames is a little quicker than `ease`, and none exceeds 10,000 frames.
+  up, so a long ramp is quicker than `ease`: by under a tenth up to 1,000 frames, and by up to half
+  from there to 10,000 frames, which none exceeds.
 - A draw that equals the limit is within it. The report rounds watts up to the milliwatt.
 - The report gives each effect's lowest level, over the frames in which it lights that supply's bulbs.
 - A show's length and `ease` are rounded up to whole frames. Frames and bulbs are numbered from 0.

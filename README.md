@@ -87,7 +87,7 @@ dim together. The picture charts the result.
 - (6) A string's bulbs are at even distances along its wire, from one end to the other, to a
   trillionth of its length. That's for any wire from a micron to 1e30 m long.
 - (7) The table's rows, and the colors listed for each bulb in the picture, are the colors that were
-  played.
+  played. The picture then adds a glow, which makes them look brighter.
 - (8) A priority's dimming level on a supply is below full only within `ease` of a frame that's over
   that supply's limit, and in which the priority lights that supply's bulbs.
 - The level that `power` works out for an effect on a supply is the lowest that it has in any frame
@@ -113,4 +113,5 @@ find none.
 
 The frames are held in memory, at about 3 bytes for each bulb in each frame. Ten minutes of 3,600
 bulbs at 30 fps takes about 30 seconds and 200 MB. The SVG takes 8 bytes for each, so for a browser
-keep to a few million.
+keep to a few million. Each different priority adds time to every frame, so share a few among your
+effects: 60 take about seven times as long as 4.
