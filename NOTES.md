@@ -1,16 +1,7 @@
 # Notes
 
 ## Open questions
-- Should an `ease` of one frame or less be refused, or stretched to two frames? Rule 5 lets dimming
-  jump only at `ease=0`, but `ease=0.05` at 20 fps also goes from full to dark in one frame, and so
-  does the default `ease` at `fps=1`. For now it's accepted, since that's the time that was asked for.
-- Should the picture's glow be toned down? It's added on top of each bulb, as in a photograph taken
-  at night. So the middle of a white bulb looks fully white from about 40% up, or from 25% on a
-  dense string, and dimming above that shows only in the halo and the chart. For now rule 7 is read
-  as being about the colors before the glow. Keeping it off the bulbs would look truer, but flatter.
-- Should a lower priority get the power that a higher one frees by easing for another frame? For now
-  it doesn't, so it can be held at 25% in a frame that has room for all of it, which stretches rule 4.
-  Giving it back would make the lower one brighten just as the higher one fades.
+None.
 
 ## Rules that must always hold
 1. Every bulb has exactly one whole-number color in every frame, listed in wiring order.
@@ -18,10 +9,15 @@
 3. If a supply stays within its limit all through the show, its bulbs are never dimmed.
 4. Of the effects that light an overloaded frame, my less important ones give way first, and no
    further than that overload calls for.
-5. Dimming never jumps, unless I set `ease=0`: it starts before an overload, and lets go gradually.
-6. The bulbs are where the real ones would hang, evenly spaced along the wire.
+5. From one frame to the next, dimming moves by at most one frame's share of `ease`, both on its way
+   into an overload and on its way out.
+6. The bulbs are where the real ones would hang. A string's or a spiral's own bulbs are evenly spaced
+   along its wire.
 7. The picture shows the same colors as the table.
 8. A priority is dimmed only for an overloaded frame in which it lights that supply's bulbs.
+9. A strand's bulbs are one pitch apart along its route, up to its end. None is stretched, lost or
+   doubled.
+10. A spare bulb is always dark, and its idle power counts against its supply's limit.
 
 ## Other rules
 - A color is red, green and blue, each a whole number from 0 to 255.
@@ -38,20 +34,33 @@
 - Dimming has 10,000 levels, and a ramp moves a whole number of them in each frame. That's rounded
   up, so a long ramp is quicker than `ease`: by under a tenth up to 1,000 frames, and by up to half
   from there to 10,000 frames, which none exceeds.
+- An `ease` of one frame or less is accepted, and lets dimming go from full to dark in one frame.
 - A draw that equals the limit is within it. The report rounds watts up to the milliwatt.
 - The report gives each effect's lowest level, over the frames in which it lights that supply's bulbs.
 - A show's length and `ease` are rounded up to whole frames. Frames and bulbs are numbered from 0.
 - An effect plays in the frames from its start until just before its end, so one that falls between
   two frames isn't seen. It may end after the show does, but not start there.
-- A chase treats its strings as joined end to end, in the order that `on` lists them. A comet's
-  head that's within a micron of a bulb is on it.
+- A chase treats its strings and stretches as joined end to end, in the order that `on` lists them,
+  each at its whole length, even if it has no bulbs. A comet's head that's within a micron of a bulb
+  is on it.
 - A list of colors goes by bulb in a glow, by comet in a chase, by pass in a sweep, and at random in
   a twinkle. A twinkle's default seed is its position among the effects, so output always repeats.
 - A string with a `length` shares its slack among its spans in proportion to their lengths, and is
   refused if it can't reach. A string with one bulb has it in the middle.
+- A stretch that starts within a micron of the end of the one before has no link. A bulb that's
+  within a micron outside its stretch hangs at that end, and `lead` may be a micron past the route's.
+- A strand's million bulbs include the spare ones in its last set. Its missing bulbs include those
+  that would fall on a link.
+- A string or a spiral that's in no strand needs its own `supply`, `bulbs` and `watts`.
+- A stretch's forbidden setting is reported at the stretch's line, and names the strand's line too.
+  A name that a strand shares with a string or a spiral is reported at the strand's line.
+- The report's counts have commas, as in 1,200 hung. A bulb's number has none, as in the tables.
+- The picture has a strand's `lead` as bare wire, and all of its route's hooks, even past its last bulb.
 - Wires pass through the ground and the house. The report gives the height of each string's lowest bulb.
 - In the picture, only trunks hide bulbs. Where bulbs overlap, each channel shows the brightest of
   them. A viewer that can't animate shows the brightest frame.
+- The picture's glow is added on top of rule 7's colors, so the middle of a white bulb looks fully
+  white from about 40% up, or from 25% on a dense string.
 - A name starts with a letter, and has only letters, digits, - and _. Anything printable outside
   ASCII counts as a letter.
 - So that the arithmetic can't overflow, numbers are within a million of zero, and a bulb draws at
