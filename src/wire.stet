@@ -48,6 +48,10 @@ pub fn Wire.with_length(hooks: [Point], length: F64) -> Wire {
   }
 }
 
+pub fn Wire.straight(start: Point, end: Point) -> Wire {
+  Wire { runs: [Run { start, end, length: (end - start).length(), curve: :straight }] }
+}
+
 // Winds a wire around an upright axis, starting on the side that faces the street. Positive turns
 // go counterclockwise as seen from above.
 pub fn Wire.spiral(axis_start: Point, rise: F64, radius: F64, turns: F64) -> Wire {
