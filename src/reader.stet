@@ -3,6 +3,7 @@ import vectors { vec3 }
 import ./color { Color }
 import ./effects { Chase, Effect, Palette, Pattern, Sweep, Target, Twinkle }
 import ./power
+import ./route { Route, Shape }
 import ./show { Bulb, LightString, Panel, Show, Supply, Timing, Trunk, is_evenly_hung, is_wired }
 import ./statement { Mistake, Statement, largest, parse_all }
 import ./wire { Point, TooShort, Wire }
@@ -47,13 +48,16 @@ fn Names.find(self, statement: Statement, name: Str) -> read T {
   @things.get(name) else fail statement.mistake("there's no {@kind} named '{name}'")
 }
 
+// One of the stretches of one of the show's strings.
+data StretchId { string: Size, stretch: Size }
+
 type Reader {
   show: Show = Show {},
   supplies: Names<Size> = Names { kind: "supply" },
   supply_lines: List<Int> = [],  // Where each supply is described.
   hooks: Names<Point> = Names { kind: "hook" },
   trunks: Names<Trunk> = Names { kind: "trunk" },
-  strings: Names<Size> = Names { kind: "string" },
+  strings: Names<List<StretchId>> = Names { kind: "string" },
   effects: Names<Size> = Names { kind: "effect" },
   has_timing: Bool = false,
 }
@@ -116,8 +120,7 @@ fn Reader.add(edit self, kind: Kind, statement: Statement) {
     :trunk => @add_trunk(statement)
     :panel => @add_panel(statement)
     :box => @add_box(statement)
-    :string => @add_string(statement)
-    :spiral => @add_spiral(statement)
+    :string | :spiral => @add_string(statement)
     :glow => @add_glow(statement)
     :chase => @add_chase(statement)
     :twinkle => @add_twinkle(statement)
@@ -235,7 +238,11 @@ fn Reader.add_box(edit self, statement: Statement) {
   ])
 }
 
-fn Reader.add_string(edit self, statement: Statement) {
+fn Reader.read_shape(self, statement: Statement) -> Shape {
+  if kind_of(statement) is :spiral { @spiral_shape(statement) } else { @string_shape(statement) }
+}
+
+fn Reader.string_shape(self, statement: Statement) -> Shape {
   statement.allow_only(["hooks", "sag", "length", "supply", "bulbs", "watts", "idle"])
   hooks: List<Point> = statement.list("hooks").map(name => @hooks.find(statement, name))
   if hooks.size < 2 { fail statement.mistake("a string needs at least two hooks") }
@@ -245,7 +252,8 @@ fn Reader.add_string(edit self, statement: Statement) {
     }
   }
 
-  @add_bulbs(statement, hang(statement, hooks), hooks)
+  wire = hang(statement, hooks)
+  Shape { name: statement.name(), wire, hooks }
 }
 
 fn hang(statement: Statement, hooks: [Point]) -> Wire {
@@ -261,7 +269,7 @@ fn hang(statement: Statement, hooks: [Point]) -> Wire {
   }
 }
 
-fn Reader.add_spiral(edit self, statement: Statement) {
+fn Reader.spiral_shape(self, statement: Statement) -> Shape {
   statement.allow_only(["trunk", "from", "to", "turns", "supply", "bulbs", "watts", "idle"])
   trunk = @trunks.find(statement, statement.text("trunk"))
   from = statement.number("from", 0, trunk.height, fallback: 0)
@@ -269,22 +277,28 @@ fn Reader.add_spiral(edit self, statement: Statement) {
   turns = statement.number("turns", -largest)
   if turns.abs() < 0.001 { fail statement.mistake("a spiral needs some turns") }
   wire = Wire.spiral(trunk.base + vec3(0, from, 0), to - from, trunk.radius, turns)
-  @add_bulbs(statement, wire, [])
+  Shape { name: statement.name(), wire, hooks: [] }
 }
 
-fn Reader.add_bulbs(edit self, statement: Statement, take wire: Wire, take hooks: List<Point>) {
-  name = statement.name()
-  @strings.define(statement, @show.strings.size)
+fn Reader.add_string(edit self, statement: Statement) {
+  shape = @read_shape(statement)
+  @strings.define(statement, [StretchId { string: @show.strings.size, stretch: 0 }])
   supply = @supplies.find(statement, statement.text("supply"))
   bulb_count = statement.whole("bulbs", 1)
   full = statement.thousandths("watts", most_bulb_watts)
   idle = statement.thousandths("idle", most_bulb_watts, fallback: 0)
-  bulbs = wire.even_distances(bulb_count).map(along => {
-    Bulb { position: wire.point_at(along), along, supply, idle, full }
+  bulbs = shape.wire.even_distances(bulb_count).map(along => {
+    Bulb { position: shape.wire.point_at(along), along, stretch: 0, supply, idle, full }
   })
 
   spec before = @show
-  @show.strings.push(LightString { name, wire, hooks, first_bulb: @show.bulbs.size, bulb_count })
+  @show.strings.push(LightString {
+    name: shape.name,
+    route: Route([shape]),
+    first_bulb: @show.bulbs.size,
+    bulb_count,
+  })
+
   @show.bulbs.append(bulbs)
   prove every string in before.strings { is_evenly_hung(string, @show.bulbs) }
   prove is_evenly_hung(@show.strings[before.strings.size], @show.bulbs)

@@ -53,28 +53,30 @@ fn Reader.add_sweep(edit self, statement: Statement) {
   @add_effect(statement, :sweep(sweep), targets)
 }
 
-// Returns the bulbs that an effect is on, measured as if its strings were joined end to end.
+// Returns the bulbs that an effect is on, measured as if its stretches were joined end to end.
 fn Reader.wire_targets(self, statement: Statement) -> List<Target> {
   var targets = List<Target>(), wire_before = 0.0
-  for index in @chosen_strings(statement) {
-    string = @show.strings[index]
-    for at, bulb in @show.bulbs_of(string) {
-      targets.push(Target { bulb: string.first_bulb + at, distance: wire_before + bulb.along })
+  for id in @chosen_stretches(statement) {
+    string = @show.strings[id.string]
+    leg = string.route.stretches[id.stretch].leg
+    for bulb in @show.bulbs_on(string, id.stretch) {
+      targets.push(Target { bulb, distance: wire_before + (@show.bulbs[bulb].along - leg.start) })
     }
 
-    wire_before += string.wire.length()
+    wire_before += leg.length
   }
 
   targets
 }
 
-fn Reader.chosen_strings(self, statement: Statement) -> List<Size> {
-  if not statement.has("on") { return @strings.things.values() }
-  var chosen = Set<Size>()
+fn Reader.chosen_stretches(self, statement: Statement) -> List<StretchId> {
+  if not statement.has("on") { return @strings.things.values().join([]) }
+  var chosen = Set<StretchId>()
   for name in statement.list("on") {
-    index = @strings.find(statement, name)
-    if chosen.has(index) { fail statement.mistake("on= lists '{name}' twice") }
-    chosen.add(index)
+    for id in @strings.find(statement, name) {
+      if chosen.has(id) { fail statement.mistake("on= lists '{name}' twice") }
+      chosen.add(id)
+    }
   }
 
   chosen.keys()

@@ -28,7 +28,7 @@ fn describe_string(show: Show, string: LightString) -> Text {
   height = lowest.position.y.round_to(2)
   place = "{height.abs().to_fixed(2)} m {if height < 0 { "below the ground" } else { "up" }}"
   bulbs = string.bulb_count.with_noun("bulb", "bulbs")
-  wire = string.wire.length().to_fixed(2)
+  wire = string.route.length().to_fixed(2)
   "  {string.name} has {bulbs} on {wire} m of wire, and its lowest is {place}.\n"
 }
 

@@ -2,12 +2,13 @@
 import markup
 import random
 import vectors { vec2, vec3 }
+import ./route { Leg }
 import ./show { LightString, Panel, Show, Trunk }
 import ./view { Spot, View, is_hidden, outline }
 import ./wire { Point }
 
 pub fn view_of(show: Show) -> View {
-  var points = show.strings.flat_map(string => wire_points(string) + string.hooks)
+  var points = show.strings.flat_map(string => wires_of(string).join([]) + hooks_of(string))
   points.extend(show.bulbs.map(bulb => bulb.position))
   for panel in show.panels { points.extend(panel.corners) }
   for trunk in show.trunks {
@@ -100,33 +101,46 @@ fn Branch.grow(self, forks: Int, edit rng: random.Rng, edit lines: List<Html>) {
 }
 
 fn draw_string(show: Show, string: LightString, scene: View) -> Html {
-  var wire = "", is_drawing = false
-  for point in wire_points(string) {
-    is_seen = not is_hidden(point, show.trunks)
-    if is_seen {
-      wire += "{if is_drawing { "L" } else { "M" }}{spot_text(scene.spot(point))}"
-    }
-
-    is_drawing = is_seen
-  }
-
+  wire = wires_of(string).map(points => wire_path(points, show.trunks, scene)).join("")
   seen = show.bulbs_of(string)
     .map(bulb => bulb.position)
     .filter(point => not is_hidden(point, show.trunks))
   """
     <g fill="none" stroke-linecap="round" stroke-linejoin="round"><title>{string.name}</title>
     <path d="{wire}" stroke="#34423f" stroke-width="1.1"/>
-    <path d="{dots(string.hooks, scene)}" stroke="#59606e" stroke-width="5"/>
+    <path d="{dots(hooks_of(string), scene)}" stroke="#59606e" stroke-width="5"/>
     <path d="{dots(seen, scene)}" stroke="#272c36" stroke-width="{2 * bulb_radius(scene)}"/>
     </g>
 
     """
 }
 
+fn wire_path(points: [Point], trunks: [Trunk], scene: View) -> Text {
+  var path = "", is_drawing = false
+  for point in points {
+    is_seen = not is_hidden(point, trunks)
+    if is_seen {
+      path += "{if is_drawing { "L" } else { "M" }}{spot_text(scene.spot(point))}"
+    }
+
+    is_drawing = is_seen
+  }
+
+  path
+}
+
+fn hooks_of(string: LightString) -> List<Point> {
+  string.route.stretches.flat_map(stretch => stretch.hooks)
+}
+
+fn wires_of(string: LightString) -> List<List<Point>> {
+  string.route.stretches.map(stretch => wire_points(stretch.leg))
+}
+
 // Points about 3 cm apart, or for a very long wire as many as a picture can show.
-fn wire_points(string: LightString) -> List<Point> {
-  count = (string.wire.length() / 0.03).to_int_clamped(64, 10_000)
-  string.wire.even_distances(count).map(distance => string.wire.point_at(distance))
+fn wire_points(leg: Leg) -> List<Point> {
+  count = (leg.length / 0.03).to_int_clamped(64, 10_000)
+  leg.wire.even_distances(count).map(distance => leg.wire.point_at(distance))
 }
 
 // With round caps, a line of no length is a dot.

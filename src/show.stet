@@ -1,7 +1,8 @@
 // A show, as its file describes it, with every bulb located.
 import ./color { Color }
 import ./effects { Effect }
-import ./wire { Point, Wire, is_even_distance }
+import ./route { Route }
+import ./wire { Point, is_even_distance }
 
 pub type Milliwatts = Int where 0 <= it <= 1_000_000_000
 
@@ -36,15 +37,15 @@ pub data Panel { corners: List<Point>, color: Color }
 
 pub data LightString {
   name: Text,
-  wire: Wire,
-  hooks: List<Point>,  // A spiral has none.
+  route: Route,  // A string or a spiral with its own bulbs is the only stretch of its route.
   first_bulb: Size,
   bulb_count: Size,
 }
 
 pub data Bulb {
   position: Point,
-  along: F64,  // Meters of wire from the start of its string.
+  along: F64,      // Meters of wire from the start of its string's route.
+  stretch: Size?,  // Which of that route's stretches it's on. A spare bulb is on none.
   supply: Size,
   idle: Milliwatts,  // What it draws even when it's dark.
   full: Milliwatts,  // What it draws on top of that at full white.
@@ -52,6 +53,23 @@ pub data Bulb {
 
 pub fn Show.bulbs_of(self, string: LightString) -> [Bulb] {
   @bulbs[string.first_bulb..string.first_bulb + string.bulb_count]
+}
+
+// Returns the numbers of the bulbs on one of a string's stretches, which come one after another.
+pub fn Show.bulbs_on(self, string: LightString, stretch: Size) -> List<Size> {
+  bulbs = @bulbs_of(string)
+  start = string.route.stretches[stretch].leg.start
+  first = bulbs.partition_point(bulb => {
+    if bulb.stretch is some(own) { own < stretch } else { bulb.along < start }
+  })
+
+  var numbers = List<Size>()
+  for at in first..bulbs.size {
+    if bulbs[at].stretch != stretch { break }
+    numbers.push(string.first_bulb + at)
+  }
+
+  numbers
 }
 
 // The rest is for claims. This says that the bulbs go string by string, with none left over.
@@ -68,10 +86,12 @@ pub spec fn bulbs_before(strings: [LightString], string: Int) -> Int {
 
 // Whether a string's bulbs are on its wire, evenly spaced from its start.
 pub spec fn is_evenly_hung(string: LightString, bulbs: [Bulb]) -> Bool {
+  [only] = string.route.stretches else return false
   every at in 0..string.bulb_count {
     bulbs.get(string.first_bulb + at) is some(bulb)
-      and is_even_distance(bulb.along, string.wire.length(), at, string.bulb_count)
-      and identical(bulb.position, string.wire.point_at(bulb.along))
+      and is_even_distance(bulb.along, only.leg.wire.length(), at, string.bulb_count)
+      and identical(bulb.position, only.leg.wire.point_at(bulb.along))
+      and bulb.stretch == 0
   }
 }
 
