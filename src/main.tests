@@ -342,3 +342,100 @@ test "effects of equal priority dim together, though only one meets the overload
     """
   expect_table(lines, [("eaves", "50,0,50 100,0,100 100,0,100 50,0,50 {finale}")])
 }
+
+// From the eaves to the rail is a link of 1 m, straight down.
+const steps = """
+  hook a at=0,2,0
+  hook b at=2,2,0
+  hook c at=2,1,0
+  hook d at=3,1,0
+  string rail hooks=c,d
+  string eaves hooks=a,b
+  """
+
+test "a strand's bulbs take its own line's place, and the spare ones its name" with scenarios {
+  show = """
+    supply plug watts=10
+    {steps}
+    string door hooks=a,d supply=plug bulbs=2 watts=0.3
+    strand main along=eaves,rail supply=plug bulbs=11 pitch=0.5 watts=0.3
+    string post hooks=b,c supply=plug bulbs=1 watts=0.3
+    """
+  expect output_for("bulbs", show) == """
+    bulb,string,supply,along,x,y,z
+    0,door,plug,0.000,0.000,2.000,0.000
+    1,door,plug,3.162,3.000,1.000,0.000
+    2,eaves,plug,0.000,0.000,2.000,0.000
+    3,eaves,plug,0.500,0.500,2.000,0.000
+    4,eaves,plug,1.000,1.000,2.000,0.000
+    5,eaves,plug,1.500,1.500,2.000,0.000
+    6,eaves,plug,2.000,2.000,2.000,0.000
+    7,main,plug,2.500,2.000,1.500,0.000
+    8,rail,plug,3.000,2.000,1.000,0.000
+    9,rail,plug,3.500,2.500,1.000,0.000
+    10,rail,plug,4.000,3.000,1.000,0.000
+    11,main,plug,4.500,3.000,1.000,0.000
+    12,main,plug,5.000,3.000,1.000,0.000
+    13,post,plug,0.500,2.000,1.500,0.000
+
+    """
+}
+
+test "rounding doesn't push a bulb off the end of a stretch or a route" with scenarios {
+  show = """
+    supply plug watts=10
+    hook a at=0,2,0
+    hook b at=0.3,2,0
+    hook c at=0.3,1.6,0
+    strand main along=top,side supply=plug set=7 pitch=0.1 lead=0.1 watts=0.3
+    string top hooks=a,b
+    string side hooks=b,c
+    """
+  expect output_for("bulbs", show) == """
+    bulb,string,supply,along,x,y,z
+    0,top,plug,0.100,0.100,2.000,0.000
+    1,top,plug,0.200,0.200,2.000,0.000
+    2,top,plug,0.300,0.300,2.000,0.000
+    3,side,plug,0.400,0.300,1.900,0.000
+    4,side,plug,0.500,0.300,1.800,0.000
+    5,side,plug,0.600,0.300,1.700,0.000
+    6,side,plug,0.700,0.300,1.600,0.000
+
+    """
+}
+
+test "comets and a glow's colors skip the spare bulbs, which stay dark" with scenarios {
+  show = """
+    show length=2 fps=1 ease=1
+    supply plug watts=10
+    {steps}
+    strand main along=eaves,rail supply=plug bulbs=10 pitch=0.5 watts=0.3
+    chase comet on=main color=#c80000 speed=2.5 spacing=4 tail=1
+    glow stripes color=#006400,#000064
+    glow step on=rail color=#0a0a0a
+    """
+  expect output_for("table", show) == """
+    frame,seconds,bulb,string,red,green,blue
+    0,0.000,0,eaves,200,100,0
+    0,0.000,1,eaves,0,0,100
+    0,0.000,2,eaves,0,100,0
+    0,0.000,3,eaves,0,0,100
+    0,0.000,4,eaves,0,100,0
+    0,0.000,5,main,0,0,0
+    0,0.000,6,rail,10,10,110
+    0,0.000,7,rail,10,110,10
+    0,0.000,8,rail,10,10,110
+    0,0.000,9,main,0,0,0
+    1,1.000,0,eaves,0,100,0
+    1,1.000,1,eaves,0,0,100
+    1,1.000,2,eaves,0,100,0
+    1,1.000,3,eaves,0,0,100
+    1,1.000,4,eaves,50,100,0
+    1,1.000,5,main,0,0,0
+    1,1.000,6,rail,60,10,110
+    1,1.000,7,rail,210,110,10
+    1,1.000,8,rail,10,10,110
+    1,1.000,9,main,0,0,0
+
+    """
+}

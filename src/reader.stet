@@ -6,9 +6,10 @@ import ./power
 import ./route { Route, Shape }
 import ./show { Bulb, LightString, Panel, Show, Supply, Timing, Trunk, is_evenly_hung, is_wired }
 import ./statement { Mistake, Statement, largest, parse_all }
+import ./strand { Strand }
 import ./wire { Point, TooShort, Wire }
 
-part reader_effects
+part reader_effects, reader_strands
 
 // Each kind refers only to those of earlier passes, so a file can list things in any order.
 type Pass = parts | lights | effects
@@ -22,6 +23,7 @@ table Kind | pass: Pass {
   box      | :parts
   string   | :lights
   spiral   | :lights
+  strand   | :lights
   glow     | :effects
   chase    | :effects
   twinkle  | :effects
@@ -31,6 +33,8 @@ table Kind | pass: Pass {
 const shortest = 0.001        // A millimeter, or a millisecond.
 const most_fps = 1000         // Times are written to the millisecond.
 const most_bulb_watts = 1000  // With this, a supply's total can't overflow.
+
+const bulb_keys: [Str] = ["supply", "bulbs", "watts", "idle"]
 
 // The things of one kind that have been named so far.
 type Names<T> { kind: Text, things: Map<Text, T> = Map() }
@@ -57,7 +61,8 @@ type Reader {
   supply_lines: List<Int> = [],  // Where each supply is described.
   hooks: Names<Point> = Names { kind: "hook" },
   trunks: Names<Trunk> = Names { kind: "trunk" },
-  strings: Names<List<StretchId>> = Names { kind: "string" },
+  stretches: Names<StretchLine> = Names { kind: "string" },    // Just those of strands.
+  strings: Names<List<StretchId>> = Names { kind: "string" },  // All that on= can name.
   effects: Names<Size> = Names { kind: "effect" },
   has_timing: Bool = false,
 }
@@ -81,6 +86,7 @@ pub fn read_show(text: Str) -> Show {
 
   var reader = Reader {}
   reader.read_pass(:parts, lines)
+  reader.read_stretches(lines)
   reader.read_pass(:lights, lines)
   reader.read_pass(:effects, lines)
   if reader.show.strings.is_empty() {
@@ -121,6 +127,7 @@ fn Reader.add(edit self, kind: Kind, statement: Statement) {
     :panel => @add_panel(statement)
     :box => @add_box(statement)
     :string | :spiral => @add_string(statement)
+    :strand => @add_strand(statement)
     :glow => @add_glow(statement)
     :chase => @add_chase(statement)
     :twinkle => @add_twinkle(statement)
@@ -243,7 +250,7 @@ fn Reader.read_shape(self, statement: Statement) -> Shape {
 }
 
 fn Reader.string_shape(self, statement: Statement) -> Shape {
-  statement.allow_only(["hooks", "sag", "length", "supply", "bulbs", "watts", "idle"])
+  statement.allow_only(["hooks", "sag", "length"] + bulb_keys)
   hooks: List<Point> = statement.list("hooks").map(name => @hooks.find(statement, name))
   if hooks.size < 2 { fail statement.mistake("a string needs at least two hooks") }
   for at in 1..hooks.size {
@@ -270,7 +277,7 @@ fn hang(statement: Statement, hooks: [Point]) -> Wire {
 }
 
 fn Reader.spiral_shape(self, statement: Statement) -> Shape {
-  statement.allow_only(["trunk", "from", "to", "turns", "supply", "bulbs", "watts", "idle"])
+  statement.allow_only(["trunk", "from", "to", "turns"] + bulb_keys)
   trunk = @trunks.find(statement, statement.text("trunk"))
   from = statement.number("from", 0, trunk.height, fallback: 0)
   to = statement.number("to", 0, trunk.height, fallback: trunk.height)
@@ -281,12 +288,16 @@ fn Reader.spiral_shape(self, statement: Statement) -> Shape {
 }
 
 fn Reader.add_string(edit self, statement: Statement) {
+  if statement.label is some(name) and @stretches.things.get(name) is some(stretch) {
+    refuse_bulbs(statement, stretch.strand_line)
+    return
+  }
+
   shape = @read_shape(statement)
   @strings.define(statement, [StretchId { string: @show.strings.size, stretch: 0 }])
   supply = @supplies.find(statement, statement.text("supply"))
   bulb_count = statement.whole("bulbs", 1)
-  full = statement.thousandths("watts", most_bulb_watts)
-  idle = statement.thousandths("idle", most_bulb_watts, fallback: 0)
+  (full, idle) = read_watts(statement)
   bulbs = shape.wire.even_distances(bulb_count).map(along => {
     Bulb { position: shape.wire.point_at(along), along, stretch: 0, supply, idle, full }
   })
@@ -295,6 +306,7 @@ fn Reader.add_string(edit self, statement: Statement) {
   @show.strings.push(LightString {
     name: shape.name,
     route: Route([shape]),
+    strand: none,
     first_bulb: @show.bulbs.size,
     bulb_count,
   })
@@ -302,6 +314,12 @@ fn Reader.add_string(edit self, statement: Statement) {
   @show.bulbs.append(bulbs)
   prove every string in before.strings { is_evenly_hung(string, @show.bulbs) }
   prove is_evenly_hung(@show.strings[before.strings.size], @show.bulbs)
+}
+
+// Returns one bulb's full and idle power, in milliwatts.
+fn read_watts(statement: Statement) -> (Int, Int) {
+  full = statement.thousandths("watts", most_bulb_watts)
+  (full, statement.thousandths("idle", most_bulb_watts, fallback: 0))
 }
 
 // The rest is for claims.

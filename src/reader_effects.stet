@@ -70,11 +70,21 @@ fn Reader.wire_targets(self, statement: Statement) -> List<Target> {
 }
 
 fn Reader.chosen_stretches(self, statement: Statement) -> List<StretchId> {
-  if not statement.has("on") { return @strings.things.values().join([]) }
+  names: List<Str> = if statement.has("on") {
+    statement.list("on")
+  } else {
+    @show.strings.map(string => string.name[..])
+  }
+
   var chosen = Set<StretchId>()
-  for name in statement.list("on") {
+  for name in names {
     for id in @strings.find(statement, name) {
-      if chosen.has(id) { fail statement.mistake("on= lists '{name}' twice") }
+      if chosen.has(id) {
+        stretch = @show.strings[id.string].route.stretches[id.stretch].name
+        how = if names.count(other => other == stretch) > 1 { "lists" } else { "reaches" }
+        fail statement.mistake("on= {how} '{stretch}' twice")
+      }
+
       chosen.add(id)
     }
   }

@@ -2,6 +2,7 @@
 import ./color { Color }
 import ./effects { Effect }
 import ./route { Route }
+import ./strand { Strand }
 import ./wire { Point, is_even_distance }
 
 pub type Milliwatts = Int where 0 <= it <= 1_000_000_000
@@ -35,9 +36,11 @@ pub data Trunk { base: Point, radius: F64, height: F64 }
 // A flat piece of the house. It's only a backdrop for the picture.
 pub data Panel { corners: List<Point>, color: Color }
 
+// Bulbs that are wired one after another: a strand's, or a string's or a spiral's own.
 pub data LightString {
   name: Text,
-  route: Route,  // A string or a spiral with its own bulbs is the only stretch of its route.
+  route: Route,     // A string or a spiral with its own bulbs is the only stretch of its route.
+  strand: Strand?,  // Without one, the bulbs are spread from end to end.
   first_bulb: Size,
   bulb_count: Size,
 }
@@ -53,6 +56,11 @@ pub data Bulb {
 
 pub fn Show.bulbs_of(self, string: LightString) -> [Bulb] {
   @bulbs[string.first_bulb..string.first_bulb + string.bulb_count]
+}
+
+// What the tables call one of this string's bulbs.
+pub fn LightString.name_for(self, bulb: Bulb) -> Str {
+  if bulb.stretch is some(at) { @route.stretches[at].name } else { @name }
 }
 
 // Returns the numbers of the bulbs on one of a string's stretches, which come one after another.

@@ -27,7 +27,8 @@ fn frame_rows(show: Show, number: Size, colors: [Color]) -> Text {
 
       color = colors[bulb]
       proof strings_are_apart(show.strings, at, bulb)
-      text += "{when},{bulb},{string.name},{color.red},{color.green},{color.blue}\n"
+      name = string.name_for(show.bulbs[bulb])
+      text += "{when},{bulb},{name},{color.red},{color.green},{color.blue}\n"
     }
   }
 
@@ -41,7 +42,7 @@ pub fn write_positions(show: Show, add: fn([u8]) fails io.Error) {
     for at, bulb in show.bulbs_of(string) {
       lengths = [bulb.along, bulb.position.x, bulb.position.y, bulb.position.z].map(meters)
       supply = show.supplies[bulb.supply].name
-      add("{string.first_bulb + at},{string.name},{supply},{lengths.join(",")}\n")
+      add("{string.first_bulb + at},{string.name_for(bulb)},{supply},{lengths.join(",")}\n")
     }
   }
 }
