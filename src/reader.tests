@@ -153,3 +153,114 @@ test "a box is three panels, whichever corners are given" {
   expect panels[2].corners == [vec3(1, 2, 3), vec3(0, 2, 3), vec3(0, 0, 3), vec3(1, 0, 3)]
   expect mistake_in("panel corners=0,0,0;1,1,1 color=red") == "a panel needs at least three corners"
 }
+
+// The route along both is 12 m, with a link from 4 m to 8 m. These are lines 5 and 6.
+const two_stretches = "string a hooks=left,right\nstring b hooks=left,right"
+const strand_start = "strand s supply=plug watts=0.3"
+const strand_line = "{strand_start} along=a,b"
+
+fn strand_show(lines: Str) -> Show { read_show("{yard}\n{two_stretches}\n{lines}") }
+
+test "a strand that can't be hung is refused, at the line that's at fault" {
+  sized = "bulbs=3 pitch=1"
+  good = "{strand_line} {sized}"
+  (lines, line, message): (Text, Int, Str) = each(
+    ("{strand_start} {sized}", 7, "strand needs along="),
+    ("{strand_start} {sized} along=a,bb", 7, "there's no string or spiral named 'bb'"),
+    ("{strand_start} {sized} along=a,b,", 7, "there's no string or spiral named ''"),
+    ("{strand_start} {sized} along=a,b,s", 7, "'s' is a strand, but a stretch has to be"),
+    ("{strand_start} {sized} along=a,t\nstrand t along=b", 7, "'t' is a strand"),
+    ("{strand_start} {sized} along=a,b,a", 7, "'a' is used twice"),
+    ("{good}\nstrand t along=b", 8, "'b' is used twice. It's already in the strand on line 7"),
+    ("{good}\nstrand s along=b", 8, "there's already one strand named 's'"),
+    (
+      "{good}\nstring s hooks=left,right {lights}",
+      7,
+      "there's already a string or a spiral named 's'",
+    ),
+    (
+      "spiral s trunk=oak turns=1 {lights}\n{good}",
+      8,
+      "there's already a string or a spiral named 's'",
+    ),
+    ("strand a along=a,b", 7, "there's already a string or a spiral named 'a'"),
+    ("{good}\nspiral a trunk=oak turns=1", 8, "there's already one string named 'a'"),
+    ("{good}\nstring c hooks=left,right", 8, "string needs supply="),
+    ("{strand_line},c {sized}\nstring c hooks=left", 8, "a string needs at least two hooks"),
+    ("{good} sag=1", 7, "strand has no setting 'sag'"),
+    ("{good} set=3", 7, "a strand needs bulbs= or set=, but not both"),
+    ("{strand_line} pitch=1", 7, "a strand needs bulbs= or set=, but not both"),
+    ("{strand_line} pitch=1 bulbs=0", 7, "bulbs must be a whole number from 1 to 1000000"),
+    ("{strand_line} pitch=1 bulbs=1000001", 7, "bulbs must be a whole number from 1 to 1000000"),
+    ("{strand_line} pitch=1 set=0", 7, "set must be a whole number from 1 to 1000000"),
+    ("{strand_line} pitch=1 set=1000001", 7, "set must be a whole number from 1 to 1000000"),
+    ("{strand_line} bulbs=3", 7, "strand needs pitch="),
+    ("{strand_line} bulbs=3 pitch=0.0009", 7, "pitch must be a number from 0.001 to"),
+    ("{good} lead=-0.001", 7, "lead must be a number from 0 to"),
+    ("{good} lead=12.0000011", 7, "lead is past the end of the route, which is 12 m long"),
+    ("{good}\nglow g on=s,b", 8, "on= reaches 'b' twice"),
+    ("{good}\nglow g on=b,s", 8, "on= reaches 'b' twice"),
+    ("{good}\nglow g on=s,s", 8, "on= reaches 'a' twice"),
+    ("{good}\nglow g on=b,b", 8, "on= lists 'b' twice"),
+    ("{strand_line} pitch=4 set=11 idle=1", 1, "this supply's bulbs draw 11 W even when"),
+  )
+  _ = strand_show(lines) catch e {
+    expect e.line == line and e.message.starts_with(message)
+    return
+  }
+
+  panic("the show was accepted")
+}
+
+test "a stretch can't have bulbs of its own" {
+  shape = each("string c hooks=left,right", "spiral c trunk=oak turns=1")
+  (key, value) = each(("supply", "plug"), ("bulbs", "3"), ("watts", "1"), ("idle", "0"))
+  lines = "{strand_line},c bulbs=3 pitch=1\n{shape} {key}={value}"
+  expect strand_show(lines) fails Mistake { line: some(8), .. }
+  expect mistake_in("{two_stretches}\n{lines}")
+    == "'c' is a stretch of the strand on line 7: it can't have its own {key}="
+}
+
+test "the fewest sets are bought that leave no bulb missing" {
+  (settings, bulbs) = each(
+    ("set=13 pitch=1", 13),
+    ("set=12 pitch=1", 24),
+    ("set=12 pitch=1 lead=0.0000009", 24),
+    ("set=12 pitch=1 lead=0.0000011", 12),
+    ("set=1 pitch=0.1", 121),
+    ("set=1 pitch=1 lead=12.0000009", 1),
+    ("set=50 pitch=99", 50),
+  )
+  expect strand_show("{strand_line} {settings}").bulbs.size == bulbs
+}
+
+// The bulbs are at 1, 3, 5 and so on. Those at 5 and 7 are on the link, and 13 is past the end.
+test "a chase takes each stretch at its whole length, and skips links" {
+  (on, path): (Str, List<(Int, F64)>) = each(
+    ("", [(0, 1), (1, 3), (4, 5), (5, 7), (7, 10)]),
+    ("on=c,s", [(7, 2), (0, 5), (1, 7), (4, 9), (5, 11)]),
+    ("on=b,c,a", [(4, 1), (5, 3), (7, 6), (0, 9), (1, 11)]),
+  )
+  show = strand_show("""
+    {strand_line} bulbs=7 pitch=2 lead=1
+    string c hooks=left,right supply=plug bulbs=1 watts=1
+    chase run {on}
+    """)
+  expect show.effects[0].path() == path
+}
+
+test "a stretch with no bulbs still takes a comet's time" {
+  expect strand_show("{strand_line} bulbs=1 pitch=1 lead=9\nchase c").effects[0].path() == [(0, 5)]
+}
+
+test "a sweep's extent leaves out the spare bulbs" {
+  sweep = strand_show("{strand_line} bulbs=7 pitch=2 lead=1\nsweep w").effects[0]
+  expect sweep.path() == [(0, 0), (1, 2), (4, 0), (5, 2)]
+  expect sweep.pattern == :sweep(Sweep { period: 3, width: 2, extent: 2 })
+}
+
+test "an effect may have no bulbs" {
+  kind = each("glow", "chase", "twinkle", "sweep")
+  show = strand_show("{strand_line} bulbs=2 pitch=1 lead=5\n{kind} e {each("", "on=s", "on=b")}")
+  expect show.bulbs.size == 2 and show.effects[0].targets.is_empty()
+}
