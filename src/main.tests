@@ -439,3 +439,106 @@ test "comets and a glow's colors skip the spare bulbs, which stay dark" with sce
 
     """
 }
+
+// The hung bulbs ask for 2.48 W, so it's the spare ones that put the supply over its limit.
+test "spare bulbs are reported, and their idle power counts" with scenarios {
+  show = """
+    show length=1 fps=1 ease=1
+    supply plug watts=2.5
+    {steps}
+    strand main along=eaves,rail supply=plug set=20 pitch=0.5 watts=0.3 idle=0.01
+    glow snow color=white
+    """
+  expect output_for("power", show) == """
+    20 bulbs, 1 frame at 1 fps
+
+    Supply plug, limit 2.5 W
+      main has 20 bulbs (1 set) on a route of 4.00 m: 8 hung, 12 spare, 0 missing.
+        eaves has 5 bulbs on 2.00 m of wire, and its lowest is 2.00 m up. The first is bulb 0.
+        rail has 3 bulbs on 1.00 m of wire, and its lowest is 1.00 m up. The first is bulb 6.
+      The show asks for up to 2.6 W, at 0.00 s, and is over the limit on 1 frame.
+      After dimming it draws up to 2.497 W.
+      snow dims to 96%.
+
+    """
+}
+
+test "the report says how many sets go along the eaves and round the oak" with scenarios {
+  show = """
+    show length=2 fps=10 ease=1
+    supply plug watts=60
+    hook left at=0,2.5,0
+    hook right at=4,2.5,0
+    trunk oak at=5.5,0,1 radius=0.25 height=2.2
+    string eaves hooks=left,right sag=0.5
+    spiral wrap trunk=oak turns=6 from=2.2 to=0.3
+    strand main along=eaves,wrap supply=plug set=50 pitch=0.1 lead=0.3 watts=0.3 idle=0.005
+    glow snow color=white
+    """
+  expect output_for("power", show) == """
+    200 bulbs, 20 frames at 10 fps
+
+    Supply plug, limit 60 W
+      main has 200 bulbs (4 sets) on a route of 15.75 m: 135 hung, 65 spare, 0 missing.
+        eaves has 39 bulbs on 4.16 m of wire, and its lowest is 2.00 m up. The first is bulb 0.
+        wrap has 96 bulbs on 9.61 m of wire, and its lowest is 0.31 m up. The first is bulb 59.
+      The show draws up to 41.5 W, at 0.00 s, so nothing is dimmed.
+
+    """
+}
+
+test "a short strand is reported with its missing bulbs and its bare stretch" with scenarios {
+  show = """
+    show length=1 fps=1 ease=1
+    supply plug watts=10
+    {steps}
+    strand main along=eaves,rail supply=plug bulbs=4 pitch=0.5 watts=0.3
+    glow snow color=white on=eaves
+    sweep wave on=rail
+    """
+  expect output_for("power", show) == """
+    4 bulbs, 1 frame at 1 fps
+
+    Supply plug, limit 10 W
+      main has 4 bulbs on a route of 4.00 m: 4 hung, 0 spare, 5 missing.
+        eaves has 4 bulbs on 2.00 m of wire, and its lowest is 2.00 m up. The first is bulb 0.
+        rail has no bulbs on 1.00 m of wire.
+      The show draws up to 1.2 W, at 0.00 s, so nothing is dimmed.
+
+    """
+}
+
+test "a strand is reported under its own supply, with the tables' numbers" with scenarios {
+  show = """
+    show length=1 fps=1
+    supply plug watts=1
+    supply yard watts=1
+    {steps}
+    string door hooks=a,b supply=yard bulbs=1000 watts=1
+    strand main along=rail,eaves supply=plug bulbs=1 pitch=0.001 watts=1
+    string post hooks=b,c supply=plug bulbs=1 watts=1
+    """
+  expect output_for("power", show).contains("""
+    Supply plug, limit 1 W
+      main has 1 bulb on a route of 6.16 m: 1 hung, 0 spare, 6,162 missing.
+        rail has 1 bulb on 1.00 m of wire, and its lowest is 1.00 m up. The first is bulb 1000.
+        eaves has no bulbs on 2.00 m of wire.
+      post has 1 bulb on 1.00 m of wire, and its lowest is 1.50 m up.
+
+    """)
+}
+
+test "a strand's mistakes exit with 1" with scenarios {
+  strand = "strand main along=eaves,rail supply=plug bulbs=11 pitch=0.5 watts=0.3"
+  (more, message) = each(
+    (" idle=0.01", "line 1: this supply's bulbs draw 0.11 W even when they're dark"),
+    (
+      "\nstrand extra along=rail supply=plug bulbs=3 pitch=0.5 watts=0.3",
+      "line 9: 'rail' is used twice. It's already in the strand on line 8",
+    ),
+  )
+  with_porch(() => {
+    expect run_command("power -", input: "supply plug watts=0.1\n{steps}\n{strand}{more}")
+      == CommandResult { exit_code: 1, stderr: "lights: {message}\n" }
+  })
+}

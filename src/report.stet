@@ -5,7 +5,9 @@ import ./layers { Gain, full_gain, priorities }
 import ./meter { Readings, peak_frame }
 import ./playback { Frame }
 import ./power { watts_text }
+import ./route { Stretch }
 import ./show { LightString, Show }
+import ./strand { Strand }
 
 pub fn describe(show: Show, frames: [Frame]) -> Text {
   var text = "{show.bulbs.size.with_noun("bulb", "bulbs")}, "
@@ -24,12 +26,38 @@ pub fn describe(show: Show, frames: [Frame]) -> Text {
 }
 
 fn describe_string(show: Show, string: LightString) -> Text {
-  lowest = show.bulbs_of(string).min_by(bulb => bulb.position.y) else panic("a string has bulbs")
-  height = lowest.position.y.round_to(2)
+  if string.strand is some(strand) { return describe_strand(show, string, strand) }
+  "  {describe_stretch(show, string.route.stretches[0], show.bulbs_on(string, 0))}\n"
+}
+
+fn describe_strand(show: Show, string: LightString, strand: Strand) -> Text {
+  count = string.bulb_count
+  spare = show.bulbs_of(string).count(bulb => bulb.stretch is none)
+  missing = "{max(strand.room_on(string.route) - count, 0)}".with_commas()
+
+  var text = "  {string.name} has {count.with_noun("bulb", "bulbs")}"
+  if strand.set is some(set) { text += " ({(count / set).with_noun("set", "sets")})" }
+  text += " on a route of {string.route.length().to_fixed(2)} m: "
+  text += "{(count - spare).with_commas()} hung, {spare.with_commas()} spare, {missing} missing.\n"
+  for at, stretch in string.route.stretches {
+    bulbs = show.bulbs_on(string, at)
+    text += "    {describe_stretch(show, stretch, bulbs)}"
+    if bulbs.first() is some(first) { text += " The first is bulb {first}." }
+    text += "\n"
+  }
+
+  text
+}
+
+fn describe_stretch(show: Show, stretch: Stretch, bulbs: [Size]) -> Text {
+  wire = "{stretch.leg.length.to_fixed(2)} m of wire"
+  lowest = bulbs.min_by(bulb => show.bulbs[bulb].position.y)
+    else return "{stretch.name} has no bulbs on {wire}."
+
+  height = show.bulbs[lowest].position.y.round_to(2)
   place = "{height.abs().to_fixed(2)} m {if height < 0 { "below the ground" } else { "up" }}"
-  bulbs = string.bulb_count.with_noun("bulb", "bulbs")
-  wire = string.route.length().to_fixed(2)
-  "  {string.name} has {bulbs} on {wire} m of wire, and its lowest is {place}.\n"
+  count = bulbs.size.with_noun("bulb", "bulbs")
+  "{stretch.name} has {count} on {wire}, and its lowest is {place}."
 }
 
 fn describe_power(show: Show, frames: [Frame], supply: Size, readings: Readings) -> Text {
