@@ -8,7 +8,7 @@ import ./view { Spot, View, is_hidden, outline }
 import ./wire { Point }
 
 pub fn view_of(show: Show) -> View {
-  var points = show.strings.flat_map(string => wires_of(string).join([]) + hooks_of(string))
+  var points = show.strings.flat_map(string => wires_of(show, string).join([]) + hooks_of(string))
   points.extend(show.bulbs.map(bulb => bulb.position))
   for panel in show.panels { points.extend(panel.corners) }
   for trunk in show.trunks {
@@ -101,7 +101,7 @@ fn Branch.grow(self, forks: Int, edit rng: random.Rng, edit lines: List<Html>) {
 }
 
 fn draw_string(show: Show, string: LightString, scene: View) -> Html {
-  wire = wires_of(string).map(points => wire_path(points, show.trunks, scene)).join("")
+  wire = wires_of(show, string).map(points => wire_path(points, show.trunks, scene)).join("")
   seen = show.bulbs_of(string)
     .map(bulb => bulb.position)
     .filter(point => not is_hidden(point, show.trunks))
@@ -133,14 +133,19 @@ fn hooks_of(string: LightString) -> List<Point> {
   string.route.stretches.flat_map(stretch => stretch.hooks)
 }
 
-fn wires_of(string: LightString) -> List<List<Point>> {
-  string.route.stretches.map(stretch => wire_points(stretch.leg))
+// A strand's wire stops at its last bulb, and any other is drawn whole.
+fn wires_of(show: Show, string: LightString) -> List<List<Point>> {
+  last_bulb = show.bulbs_of(string).last() else panic("a string has bulbs")
+  stop = if string.strand is none { F64.infinity() } else { last_bulb.along }
+  legs = string.route.stretches.map(stretch => stretch.leg) + string.route.links
+  legs.filter(leg => leg.start <= stop).map(leg => wire_points(leg, stop))
 }
 
 // Points about 3 cm apart, or for a very long wire as many as a picture can show.
-fn wire_points(leg: Leg) -> List<Point> {
-  count = (leg.length / 0.03).to_int_clamped(64, 10_000)
-  leg.wire.even_distances(count).map(distance => leg.wire.point_at(distance))
+fn wire_points(leg: Leg, stop: F64) -> List<Point> {
+  share = min((stop - leg.start) / leg.length, 1)
+  count = (share * leg.length / 0.03).to_int_clamped(64, 10_000)
+  leg.wire.even_distances(count).map(distance => leg.wire.point_at(share * distance))
 }
 
 // With round caps, a line of no length is a dot.

@@ -1,0 +1,70 @@
+import ./reader { read_show }
+
+// The route goes 5 m to the right, down a link of 2 m, and 6 m to the right. The scene is 11 m wide
+// and 3 m high, so it's drawn at 100 pixels to the meter, and the first hook is at 50,50.
+fn drawing_of(settings: Str) -> Text {
+  show = read_show("""
+    supply plug watts=9
+    hook a at=0,3,0
+    hook b at=5,3,0
+    hook c at=5,1,0
+    hook d at=11,1,0
+    string eaves hooks=a,b
+    string rail hooks=c,d
+    strand main along=eaves,rail supply=plug watts=1 {settings}
+    """)
+  draw(show, view_of(show)).xml()
+}
+
+const wire_color = "#34423f"
+const hook_color = "#59606e"
+const dark_bulb_color = "#272c36"
+
+fn path_in(drawing: Str, color: Str) -> Text {
+  line = drawing.lines().first_where(each => each.contains(color)) else panic("it isn't drawn")
+  line.split('"').list()[1]
+}
+
+fn parse_spot(text: Str) -> Spot {
+  numbers = text.split(',').map(number => number.to_float() else panic("it isn't a number"))
+  vec2(numbers[0], numbers[1])
+}
+
+fn is_on_route(spot: Spot) -> Bool {
+  if spot.x == 550 {
+    50 <= spot.y <= 250
+  } else {
+    spot.y == if spot.x < 550 { 50 } else { 250 }
+  }
+}
+
+test "a strand's wire is drawn from the route's start, over its links, to its last bulb" {
+  (settings, pixels, end): (Str, F64, Spot) = each(
+    ("bulbs=1", 0, vec2(50, 50)),
+    ("bulbs=1 lead=2.5", 250, vec2(300, 50)),
+    ("bulbs=6", 500, vec2(550, 50)),
+    ("bulbs=7", 600, vec2(550, 150)),
+    ("bulbs=8", 700, vec2(550, 250)),
+    ("bulbs=9 lead=0.25", 825, vec2(675, 250)),
+    ("set=50", 1300, vec2(1150, 250)),
+  )
+  var length = 0.0, drawn = List<Spot>()
+  for stroke in path_in(drawing_of("pitch=1 {settings}"), wire_color)[1..].split('M') {
+    spots = stroke.split('L').map(text => parse_spot(text))
+    for at in 1..spots.size { length += (spots[at] - spots[at - 1]).length() }
+    drawn.extend(spots)
+  }
+
+  expect length.is_near(pixels, 1e-6) and drawn.has(vec2(50, 50)) and drawn.has(end)
+  expect drawn.all(spot => is_on_route(spot) and spot.x <= end.x and spot.y <= end.y)
+}
+
+test "spare bulbs are drawn on their link, or at the route's end" {
+  expect path_in(drawing_of("bulbs=5 pitch=6"), dark_bulb_color)
+    == "M50,50h0M550,150h0M1050,250h0M1150,250h0M1150,250h0"
+}
+
+test "hooks that a strand doesn't reach are still drawn" {
+  expect path_in(drawing_of("bulbs=1 pitch=1"), hook_color)
+    == "M50,50h0M550,50h0M550,250h0M1150,250h0"
+}
