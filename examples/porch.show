@@ -2,7 +2,7 @@
 # Places are x,y,z in meters: to the right, up, and toward the street.
 show length=16 fps=20 ease=1
 
-supply porch watts=24
+supply porch watts=60
 supply yard  watts=40
 
 hook eave-1 at=0,2.9,2
@@ -20,18 +20,21 @@ trunk oak   at=8.9,0,2.7  radius=0.3 height=3.2
 trunk birch at=-1.4,0,3.4 radius=0.2 height=2.8
 
 string gable      supply=porch bulbs=56 watts=0.3 idle=0.005 hooks=eave-1,peak,eave-4
-string eaves      supply=porch bulbs=60 watts=0.3 idle=0.005 hooks=eave-4,eave-3,eave-2,eave-1 length=7
 string rail-left  supply=porch bulbs=20 watts=0.3 idle=0.005 hooks=rail-1,rail-2 sag=0.45
 string rail-right supply=porch bulbs=20 watts=0.3 idle=0.005 hooks=rail-3,rail-4 sag=0.45
-spiral oak-wrap   supply=yard  bulbs=110 watts=0.18 trunk=oak from=0.15 to=3.1 turns=9
-string swag       supply=yard  bulbs=26  watts=0.18 hooks=fork,eave-4 sag=0.7
-spiral birch-wrap supply=yard  bulbs=70  watts=0.18 trunk=birch from=0.15 to=2.6 turns=8
+spiral birch-wrap supply=yard  bulbs=70 watts=0.18 trunk=birch from=0.15 to=2.6 turns=8
+
+# One strand runs along the eaves, across to the oak and down it. `power` says how many sets to buy.
+strand main     along=eaves,swag,oak-wrap supply=porch set=50 pitch=0.1 watts=0.3 idle=0.005
+string eaves    hooks=eave-1,eave-2,eave-3,eave-4 length=7
+string swag     hooks=eave-4,fork sag=0.7
+spiral oak-wrap trunk=oak from=3.1 to=0.15 turns=-9
 
 # Higher priorities are dimmed last.
 glow    candle  priority=0 color=warm brightness=40
 twinkle frost   priority=1 color=ice,white density=18 period=1.2
 chase   candy   priority=2 color=red,green on=gable,eaves,rail-left,rail-right end=8 fade=1 spacing=1.6 tail=1.4
-chase   climb   priority=2 color=gold,orange on=birch-wrap,oak-wrap,swag end=8 fade=1 speed=5 spacing=7 tail=5
+chase   trees   priority=2 color=gold,orange on=birch-wrap,swag,oak-wrap end=8 fade=1 speed=5 spacing=7 tail=5
 sweep   aurora  priority=3 color=teal,purple start=7 end=12 period=2.5 width=7 toward=1,0.4,0
 sweep   finale  priority=4 color=white start=12 end=15.5 period=3.5 width=5 toward=0,1,0
 
