@@ -17,6 +17,11 @@ const template = """
   string sagging hooks=a,b sag=~0.5 supply=plug bulbs=3 watts=~0.3 idle=~0.01
   string measured hooks=b,a length=~5 supply=plug bulbs=1 watts=0.3
   spiral wrap trunk=oak from=~0 to=~1 turns=~3 supply=plug bulbs=4 watts=0.3
+  string drape hooks=a,b sag=~0.2
+  spiral coil trunk=oak turns=~1
+  string back hooks=b,a
+  strand bought along=drape,coil supply=plug set=2 pitch=4 lead=~0 watts=~0.3 idle=~0
+  strand owned along=back supply=plug bulbs=3 pitch=~3 lead=~1 watts=0.3
   glow g brightness=~50 start=~0 end=~1 fade=~0.2 priority=~1
   chase c speed=~1 spacing=~2 tail=~0.001
   twinkle t period=~1 density=~50 seed=~3
