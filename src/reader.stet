@@ -4,7 +4,7 @@ import ./color { Color }
 import ./effects { Chase, Effect, Palette, Pattern, Sweep, Target, Twinkle }
 import ./power
 import ./route { Route, Shape }
-import ./show { Bulb, LightString, Panel, Show, Supply, Timing, Trunk, is_evenly_hung, is_wired }
+import ./show { Bulb, LightString, Panel, Show, Supply, Timing, Trunk, is_hung, is_wired }
 import ./statement { Mistake, Statement, largest, parse_all }
 import ./strand { Strand }
 import ./wire { Point, TooShort, Wire }
@@ -67,13 +67,13 @@ type Reader {
   has_timing: Bool = false,
 }
   claim is_wired(@show.strings, @show.bulbs.size)
-  claim every string in @show.strings { is_evenly_hung(string, @show.bulbs) }
+  claim every string in @show.strings { is_hung(string, @show.bulbs) }
 
 pub fn read_show(text: Str) -> Show {
   claim if succeeds { power.can_idle(result) }
   claim if succeeds { is_wired(result.strings, result.bulbs.size) }
   claim if succeeds {
-    every string in result.strings { is_evenly_hung(string, result.bulbs) }
+    every string in result.strings { is_hung(string, result.bulbs) }
   }
 
   // Wiring order is the order of the file's lines.
@@ -114,9 +114,10 @@ fn Reader.read_pass(edit self, pass: Pass, lines: [Statement]) {
 }
 
 fn Reader.add(edit self, kind: Kind, statement: Statement) {
+  proved require kind.name == statement.kind
   claim if succeeds {
     names_of(@show.strings)
-      == names_of(old @show.strings) + if kind.pass is :lights { [statement.label] } else { [] }
+      == names_of(old @show.strings) + if has_bulbs(statement) { [statement.label] } else { [] }
   }
 
   match kind {
@@ -136,7 +137,7 @@ fn Reader.add(edit self, kind: Kind, statement: Statement) {
 }
 
 fn kind_of(statement: Statement) -> Kind {
-  claim if succeeds { (result.pass is :lights) == has_bulbs(statement) }
+  claim if succeeds { result.name == statement.kind }
 
   if Kind.from_name(statement.kind) is some(kind) { return kind }
   kinds = Kind.all.map(kind => kind.name).join(", ")
@@ -312,8 +313,8 @@ fn Reader.add_string(edit self, statement: Statement) {
   })
 
   @show.bulbs.append(bulbs)
-  prove every string in before.strings { is_evenly_hung(string, @show.bulbs) }
-  prove is_evenly_hung(@show.strings[before.strings.size], @show.bulbs)
+  prove every string in before.strings { is_hung(string, @show.bulbs) }
+  prove is_hung(@show.strings[before.strings.size], @show.bulbs)
 }
 
 // Returns one bulb's full and idle power, in milliwatts.
@@ -329,4 +330,7 @@ spec fn wiring_order(lines: [Statement]) -> List<Text?> {
   lines.filter(line => has_bulbs(line)).map(line => line.label)
 }
 
-spec fn has_bulbs(line: Statement) -> Bool { line.kind == "string" or line.kind == "spiral" }
+// A string or a spiral with no supply is only a stretch.
+spec fn has_bulbs(line: Statement) -> Bool {
+  line.kind == "strand" or ((line.kind == "string" or line.kind == "spiral") and line.has("supply"))
+}

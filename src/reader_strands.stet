@@ -85,9 +85,12 @@ fn Reader.add_strand(edit self, statement: Statement) {
   for id in ids { @strings.things[route.stretches[id.stretch].name] = [id] }
   @strings.define(statement, ids)
 
+  spec before = @show
   first_bulb = @show.bulbs.size
   @show.strings.push(LightString { name: statement.name(), route, strand, first_bulb, bulb_count })
   @show.bulbs.append(bulbs)
+  prove every each in before.strings { is_hung(each, @show.bulbs) }
+  prove is_hung(@show.strings[string], @show.bulbs)
 }
 
 fn read_strand(statement: Statement, route: Route) -> Strand {
@@ -110,6 +113,13 @@ fn read_strand(statement: Statement, route: Route) -> Strand {
 }
 
 fn count_bulbs(statement: Statement, strand: Strand, route: Route) -> Size {
+  claim if succeeds { 1 <= result <= 1_000_000 }
+
+  // Whole sets fill the route, and one set fewer wouldn't.
+  claim if succeeds and strand.set is some(set) {
+    result % set == 0 and result - set < strand.room_on(route) <= result
+  }
+
   set = strand.set else return statement.whole("bulbs", 1)
   count = (strand.room_on(route) + set - 1) / set * set
   if count > largest {

@@ -18,9 +18,14 @@ pub type Route { pub readonly stretches: List<Stretch>, pub readonly links: List
 
 pub fn Route.new(shapes: [Shape]) -> Route {
   require shapes.size > 0
+  claim result.stretches.size == shapes.size
+  claim every at, shape in shapes { is_laid(result.stretches, at, shape) }
 
   var stretches = List<Stretch>(), links = List<Leg>()
-  for shape in shapes {
+  for at, shape in shapes {
+    invariant stretches.size == at
+    invariant every done in 0..at { is_laid(stretches, done, shapes[done]) }
+
     var start = 0.0
     if stretches.last() is some(before) {
       gap = Wire.straight(before.leg.last_point(), shape.wire.point_at(0))
@@ -43,6 +48,9 @@ pub fn Route.reaches(self, along: F64) -> Bool { along <= @length() + micron }
 
 // Returns the first stretch that this is on, or none if it's on a link or past the route's end.
 pub fn Route.stretch_at(self, along: F64) -> Size? {
+  claim if result is some(at) { is_on(@stretches[at].leg, along) }
+  claim every at in 0..(result else @stretches.size) { not is_on(@stretches[at].leg, along) }
+
   @stretches.find_where(each => each.leg.start - micron <= along <= each.leg.end() + micron)
 }
 
@@ -65,3 +73,23 @@ pub fn Leg.point_at(self, along: F64) -> Point {
 }
 
 fn Leg.last_point(self) -> Point { @wire.point_at(@length) }
+
+// The rest is for claims.
+spec fn is_on(leg: Leg, along: F64) -> Bool {
+  leg.start - 1e-6 <= along <= leg.start + leg.length + 1e-6
+}
+
+// Whether a stretch has this shape, and starts where the one before it ends, or as much further on
+// as the gap between them.
+spec fn is_laid(stretches: [Stretch], at: Int, shape: Shape) -> Bool {
+  stretch = stretches.get(at) else return false
+  start = if stretches.get(at - 1) is some(before) {
+    gap = Wire.straight(before.leg.last_point(), shape.wire.point_at(0)).length()
+    if gap > 1e-6 { before.leg.end() + gap } else { before.leg.end() }
+  } else {
+    0.0
+  }
+
+  stretch.name == shape.name
+    and identical(stretch.leg, Leg { wire: shape.wire, start, length: shape.wire.length() })
+}

@@ -2,7 +2,7 @@
 import ./color { Color }
 import ./effects { Effect }
 import ./route { Route }
-import ./strand { Strand }
+import ./strand { Strand, is_in_range }
 import ./wire { Point, is_even_distance }
 
 pub type Milliwatts = Int where 0 <= it <= 1_000_000_000
@@ -103,21 +103,42 @@ pub spec fn is_evenly_hung(string: LightString, bulbs: [Bulb]) -> Bool {
   }
 }
 
-// The name of the string that a bulb is on.
-pub spec fn string_name(strings: [LightString], bulb: Int) -> [u8] {
-  string = strings.last() else return []
-  if bulb >= string.first_bulb {
-    string.name.bytes
-  } else {
-    string_name(strings[..strings.size - 1], bulb)
+// Whether a strand's bulbs are a pitch apart along its route, and all draw alike, hung or spare.
+pub spec fn is_at_pitch(string: LightString, strand: Strand, bulbs: [Bulb]) -> Bool {
+  if not is_in_range(strand, string.bulb_count) { return false }
+  first = bulbs.get(string.first_bulb) else return false
+  every at in 0..string.bulb_count {
+    bulbs.get(string.first_bulb + at) is some(bulb)
+      and identical(bulb.along, strand.lead + F64(at) * strand.pitch)
+      and identical(bulb.position, string.route.point_at(bulb.along))
+      and bulb.stretch == string.route.stretch_at(bulb.along)
+      and (bulb.supply, bulb.idle, bulb.full) == (first.supply, first.idle, first.full)
   }
 }
 
-pub proof fn strings_are_apart(strings: [LightString], at: Int, bulb: Int) {
+pub spec fn is_hung(string: LightString, bulbs: [Bulb]) -> Bool {
+  strand = string.strand else return is_evenly_hung(string, bulbs)
+  is_at_pitch(string, strand, bulbs)
+}
+
+// The name of this stretch of the string that a bulb is in, or with no stretch, the string's own.
+pub spec fn string_name(strings: [LightString], bulb: Int, stretch: Size?) -> [u8] {
+  string = strings.last() else return []
+  if bulb < string.first_bulb {
+    return string_name(strings[..strings.size - 1], bulb, stretch)
+  }
+
+  at = stretch else return string.name.bytes
+  if string.route.stretches.get(at) is some(found) { found.name.bytes } else { [] }
+}
+
+pub proof fn strings_are_apart(strings: [LightString], at: Int, bulb: Int, stretch: Size?) {
   require every each, string in strings { string.first_bulb == bulbs_before(strings, each) }
   require 0 <= at < strings.size, strings[at].first_bulb <= bulb < bulbs_before(strings, at + 1)
-  claim string_name(strings, bulb) == strings[at].name.bytes
+  claim string_name(strings, bulb, stretch) == string_name([strings[at]], bulb, stretch)
   claim bulb < bulbs_before(strings, strings.size)
 
-  if at < strings.size - 1 { strings_are_apart(strings[..strings.size - 1], at, bulb) }
+  if at < strings.size - 1 {
+    strings_are_apart(strings[..strings.size - 1], at, bulb, stretch)
+  }
 }

@@ -26,8 +26,8 @@ fn frame_rows(show: Show, number: Size, colors: [Color]) -> Text {
       invariant text.bytes == rows(show, when, colors, bulb)
 
       color = colors[bulb]
-      proof strings_are_apart(show.strings, at, bulb)
       name = string.name_for(show.bulbs[bulb])
+      proof strings_are_apart(show.strings, at, bulb, show.bulbs[bulb].stretch)
       text += "{when},{bulb},{name},{color.red},{color.green},{color.blue}\n"
     }
   }
@@ -59,7 +59,7 @@ spec fn rows(show: Show, when: Str, colors: [Color], bulbs: Int) -> [u8] {
   color = colors.get(bulb) else return []
   rows(show, when, colors, bulb)
     + "{when},{bulb},".bytes
-    + string_name(show.strings, bulb)
+    + string_name(show.strings, bulb, show.bulbs.get(bulb)?.stretch)
     + ",{color.red},{color.green},{color.blue}\n".bytes
 }
 
