@@ -132,6 +132,7 @@ pub spec fn light_from(effect: Effect, seconds: F64, bulb: Int, led: Led) -> Int
 // The same, from its first few targets.
 spec fn light_of_targets(effect: Effect, seconds: F64, bulb: Int, led: Led, targets: Int) -> Int {
   claim result >= 0
+  claim result == 0 or any target in effect.targets { target.bulb == bulb }
 
   if not (0 < targets <= effect.targets.size) { return 0 }
   before = light_of_targets(effect, seconds, bulb, led, targets - 1)

@@ -228,6 +228,19 @@ pub proof fn dark_gains_give_nothing(
   if tiers > 0 { dark_gains_give_nothing(layers, gains, bulb, led, tiers - 1) }
 }
 
+pub proof fn no_light_gives_nothing(
+  layers: [Layer],
+  gains: [Gain],
+  bulb: Int,
+  led: Led,
+  tiers: Int,
+) {
+  require total(layers, bulb, led, tiers) == 0
+  claim weighted(layers, gains, bulb, led, tiers) == 0
+
+  if tiers > 0 { no_light_gives_nothing(layers, gains, bulb, led, tiers - 1) }
+}
+
 pub proof fn near_gains_give_near(
   layers: [Layer],
   gains: [Gain],

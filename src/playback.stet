@@ -7,12 +7,14 @@ import ./color { Color }
 import ./easing {
   ease, frame_before, frames_apart, is_called_for, ramps_are_short, ramps_are_gradual,
 }
+import ./effects { light_from }
 import ./layers {
   Gain, Layer, blend, full_gain, full_gains_give_all, is_as_asked, is_blend, is_full, is_near,
-  is_under, layers_at, priorities, blended, total, near_gains_give_near,
+  is_under, layers_at, priorities, blended, total, near_gains_give_near, no_light_gives_nothing,
+  asked,
 }
 import ./power { can_idle, load }
-import ./show { Show }
+import ./show { Show, skips_spares }
 
 part playback_rules
 

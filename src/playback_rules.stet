@@ -23,6 +23,25 @@ pub proof fn colors_never_jump(show: Show, frame: Size, bulb: Size, led: color.L
   }
 }
 
+// Rule 10: a spare bulb is dark in every frame.
+pub proof fn spare_bulbs_stay_dark(show: Show, frame: Size, bulb: Size) {
+  require can_idle(show), skips_spares(show.effects, show.bulbs), frame < show.timing.frames
+  require bulb < show.bulbs.size, show.bulbs[bulb].stretch is none
+  claim if play(show) returns frames and layers_at(show, frame) returns _ {
+    frames[frame].colors[bulb] == color.black
+  }
+
+  if play(show) returns frames and layers_at(show, frame) returns layers {
+    gains = frames[frame].gains[show.bulbs[bulb].supply]
+    seconds = F64(frame) / F64(show.timing.fps)
+    prove every led: color.Led { blended(layers, gains, bulb, led) == 0 } by {
+      prove every effect in show.effects { light_from(effect, seconds, bulb, led) == 0 }
+      prove asked(layers, bulb, led) == 0
+      no_light_gives_nothing(layers, gains, bulb, led, layers.size)
+    }
+  }
+}
+
 // Rule 4: whenever a priority is dimmed, some frame is the cause of it.
 pub proof fn less_important_give_way_first(show: Show, supply: Size, tier: Size, frame: Size) {
   require can_idle(show), supply < show.supplies.size, frame < show.timing.frames

@@ -4,7 +4,10 @@ import ./color { Color }
 import ./effects { Chase, Effect, Palette, Pattern, Sweep, Target, Twinkle }
 import ./power
 import ./route { Route, Shape }
-import ./show { Bulb, LightString, Panel, Show, Supply, Timing, Trunk, is_hung, is_wired }
+import ./show {
+  Bulb, LightString, Panel, Show, Supply, Timing, Trunk, is_hung, is_on_stretch, is_wired,
+  skips_spares,
+}
 import ./statement { Mistake, Statement, largest, parse_all }
 import ./strand { Strand }
 import ./wire { Point, TooShort, Wire }
@@ -68,8 +71,10 @@ type Reader {
 }
   claim is_wired(@show.strings, @show.bulbs.size)
   claim every string in @show.strings { is_hung(string, @show.bulbs) }
+  claim skips_spares(@show.effects, @show.bulbs)
 
 pub fn read_show(text: Str) -> Show {
+  claim if succeeds { skips_spares(result.effects, result.bulbs) }
   claim if succeeds { power.can_idle(result) }
   claim if succeeds { is_wired(result.strings, result.bulbs.size) }
   claim if succeeds {

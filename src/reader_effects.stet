@@ -98,6 +98,8 @@ fn Reader.add_effect(
   pattern: Pattern,
   take targets: List<Target>,
 ) {
+  proved require every target in targets { is_on_stretch(@show.bulbs, target.bulb) }
+
   @effects.define(statement, @show.effects.size)
   length = @show.timing.seconds()
   start = statement.number("start", 0, length, fallback: 0)

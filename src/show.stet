@@ -65,6 +65,8 @@ pub fn LightString.name_for(self, bulb: Bulb) -> Str {
 
 // Returns the numbers of the bulbs on one of a string's stretches, which come one after another.
 pub fn Show.bulbs_on(self, string: LightString, stretch: Size) -> List<Size> {
+  claim every bulb in result { is_on_stretch(@bulbs, bulb) }
+
   bulbs = @bulbs_of(string)
   start = string.route.stretches[stretch].leg.start
   first = bulbs.partition_point(bulb => {
@@ -119,6 +121,14 @@ pub spec fn is_at_pitch(string: LightString, strand: Strand, bulbs: [Bulb]) -> B
 pub spec fn is_hung(string: LightString, bulbs: [Bulb]) -> Bool {
   strand = string.strand else return is_evenly_hung(string, bulbs)
   is_at_pitch(string, strand, bulbs)
+}
+
+pub spec fn is_on_stretch(bulbs: [Bulb], at: Int) -> Bool {
+  bulbs.get(at) is some(bulb) and bulb.stretch is not none
+}
+
+pub spec fn skips_spares(effects: [Effect], bulbs: [Bulb]) -> Bool {
+  every effect in effects, target in effect.targets { is_on_stretch(bulbs, target.bulb) }
 }
 
 // The name of this stretch of the string that a bulb is in, or with no stretch, the string's own.
