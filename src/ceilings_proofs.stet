@@ -26,7 +26,7 @@ proof fn dark_gains_draw_idle(show: Show, supply: Int, layers: [Layer], gains: [
     blended_share(show, supply, layers, gains, at) == power.share(show, supply, at, 0)
   } by {
     if show.bulbs[at].supply == supply {
-      dark_gains_give_nothing(layers, gains, at, :red, layers.size)
+      dark_gains_give_nothing(layers, gains, at, :red, layers.size)    // Red gets no light.
       dark_gains_give_nothing(layers, gains, at, :green, layers.size)  // The same goes for green,
       dark_gains_give_nothing(layers, gains, at, :blue, layers.size)   // and for blue.
     }

@@ -11,7 +11,6 @@ import ./effects { light_from }
 import ./layers {
   Gain, Layer, blend, full_gain, full_gains_give_all, is_as_asked, is_blend, is_full, is_near,
   is_under, layers_at, priorities, blended, total, near_gains_give_near, no_light_gives_nothing,
-  asked,
 }
 import ./power { can_idle, load }
 import ./show { Show, skips_spares }
@@ -157,9 +156,6 @@ pub fn play(show: Show) -> List<Frame> {
     }
   } by {
     ceilings = limits.map(gains => gains[supply][tier])
-    prove every other in 0..frames.size {
-      ceilings[other] == allowance(show, supply, layers_at(show, other), tier)
-    }
 
     called_for_by_ramp(show, ceilings, frame, frames[frame].gains[supply][tier])
   }

@@ -22,10 +22,7 @@ pub fn Route.new(shapes: [Shape]) -> Route {
   claim every at, shape in shapes { is_laid(result.stretches, at, shape) }
 
   var stretches = List<Stretch>(), links = List<Leg>()
-  for at, shape in shapes {
-    invariant stretches.size == at
-    invariant every done in 0..at { is_laid(stretches, done, shapes[done]) }
-
+  for shape in shapes {
     var start = 0.0
     if stretches.last() is some(before) {
       gap = Wire.straight(before.leg.last_point(), shape.wire.point_at(0))
