@@ -114,11 +114,7 @@ fn read_strand(statement: Statement, route: Route) -> Strand {
 
 fn count_bulbs(statement: Statement, strand: Strand, route: Route) -> Size {
   claim if succeeds { 1 <= result <= 1_000_000 }
-
-  // Whole sets fill the route, and one set fewer wouldn't.
-  claim if succeeds and strand.set is some(set) {
-    result % set == 0 and result - set < strand.room_on(route) <= result
-  }
+  claim if succeeds { is_fewest_sets(strand, route, result) }
 
   set = strand.set else return statement.whole("bulbs", 1)
   count = (strand.room_on(route) + set - 1) / set * set

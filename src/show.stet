@@ -2,7 +2,7 @@
 import ./color { Color }
 import ./effects { Effect }
 import ./route { Route }
-import ./strand { Strand, is_in_range }
+import ./strand { Strand, is_fewest_sets, is_in_range }
 import ./wire { Point, is_even_distance }
 
 pub type Milliwatts = Int where 0 <= it <= 1_000_000_000
@@ -97,7 +97,7 @@ pub spec fn bulbs_before(strings: [LightString], string: Int) -> Int {
 // Whether a string's bulbs are on its wire, evenly spaced from its start.
 pub spec fn is_evenly_hung(string: LightString, bulbs: [Bulb]) -> Bool {
   [only] = string.route.stretches else return false
-  every at in 0..string.bulb_count {
+  only.name == string.name and every at in 0..string.bulb_count {
     bulbs.get(string.first_bulb + at) is some(bulb)
       and is_even_distance(bulb.along, only.leg.wire.length(), at, string.bulb_count)
       and identical(bulb.position, only.leg.wire.point_at(bulb.along))
@@ -120,7 +120,7 @@ pub spec fn is_at_pitch(string: LightString, strand: Strand, bulbs: [Bulb]) -> B
 
 pub spec fn is_hung(string: LightString, bulbs: [Bulb]) -> Bool {
   strand = string.strand else return is_evenly_hung(string, bulbs)
-  is_at_pitch(string, strand, bulbs)
+  is_at_pitch(string, strand, bulbs) and is_fewest_sets(strand, string.route, string.bulb_count)
 }
 
 pub spec fn is_on_stretch(bulbs: [Bulb], at: Int) -> Bool {

@@ -32,6 +32,13 @@ pub spec fn is_in_range(strand: Strand, bulbs: Int) -> Bool {
   0 <= strand.lead <= 1e6 and 0.001 <= strand.pitch <= 1e6 and bulbs <= 1_000_000
 }
 
+// If a strand is bought in sets, they fill its route, and one set fewer wouldn't.
+pub spec fn is_fewest_sets(strand: Strand, route: Route, bulbs: Int) -> Bool {
+  set = strand.set else return true
+  if not (strand.pitch > 0 and route.reaches(strand.along(0))) { return false }
+  bulbs % set == 0 and bulbs - set < strand.room_on(route) <= bulbs
+}
+
 // Rounding never stretches a gap or doubles a bulb, even a million bulbs along.
 pub proof fn bulbs_are_a_pitch_apart(strand: Strand, bulbs: Size, at: Size) {
   require is_in_range(strand, bulbs), at + 1 < bulbs
