@@ -40,12 +40,14 @@ defaults.
 | `trunk NAME` | `at` (its foot), `radius`, `height` |
 | `string NAME` | `hooks=a,b,…`, and [`sag=0`] at the middle of each span, or else the wire's whole `length` |
 | `spiral NAME` | `trunk`, `turns` (negative for clockwise from above), and heights on the trunk [`from=0`] [`to=`the top] |
+| `strand NAME` | `along=a,b,…`, `pitch`, [`lead=0`], and either `bulbs` or `set`: see Strands |
 | `box` | `from`, `to`, `color`: a piece of the house, for the picture only |
 | `panel` | `corners=x,y,z;x,y,z;…`, `color`: the same, but flat |
 
 A string or a spiral also takes `supply`, `bulbs`, `watts` for one bulb at full white, and
 [`idle=0`], which each bulb draws on top of that, even when it's dark. Bulbs are evenly spaced from
-one end of the wire to the other. **Wiring order** is the order of these lines, each from its start.
+one end of the wire to the other. One that a strand runs along takes none of those four. **Wiring
+order** is the order of the lines that have bulbs, strands included, each from its start.
 
 | Effect | What it does | Settings |
 |-|-|-|
@@ -54,10 +56,36 @@ one end of the wire to the other. **Wiring order** is the order of these lines, 
 | `twinkle NAME` | Swells and fades bulbs at random | [`period=1`] [`density=30`] percent, [`seed`] |
 | `sweep NAME` | Moves a band through space | [`toward=1,0,0`] [`width=2`] [`period=3`] for each pass |
 
-Every effect also takes [`on=`all strings] [`color=warm`] [`brightness=100`] [`start=0`]
+Every effect also takes [`on=`everything] [`color=warm`] [`brightness=100`] [`start=0`]
 [`end=`the show's] [`fade=0`] and [`priority=0`]. `on` and `color` can be lists. A color is `#rrggbb`
 or warm, white, ice, red, orange, gold, green, teal, blue, purple or pink. Where effects overlap,
 their light adds up, to at most 255 in each channel.
+
+## Strands
+A strand is lights as you buy them, with bulbs a fixed distance apart.
+
+    string eaves hooks=left,right sag=0.5
+    spiral wrap  trunk=oak turns=6 from=2.2 to=0.3
+    strand main  along=eaves,wrap supply=plug set=50 pitch=0.1 watts=0.3
+
+Its **route** follows each **stretch** in `along` from its start. A stretch is a string or a spiral
+that gives only its shape, and is used once. Where one ends away from the next one's start, a
+straight **link** joins them. The first bulb is `lead` along the route, and the rest follow every
+`pitch`. Give `bulbs` for their number, or `set` for the fewest sets of that many that fill the
+route. Either way it's at most a million. `supply`, `watts` and `idle` are as for a string.
+
+A bulb belongs to the first stretch that it's on, give or take a micron. Any other is **spare**: it
+hangs on a link, or is bundled at the route's end. It stays dark, but keeps its number and draws its
+idle power. **Missing** bulbs are the further ones that would fit. `power` counts them all:
+
+    main has 200 bulbs (4 sets) on a route of 15.75 m: 138 hung, 62 spare, 0 missing.
+      eaves has 42 bulbs on 4.16 m of wire, and its lowest is 2.00 m up. The first is bulb 0.
+      wrap has 96 bulbs on 9.61 m of wire, and its lowest is 0.31 m up. The first is bulb 62.
+
+An effect's `on` can name a stretch, or a strand for its stretches in order, but can't reach one
+twice. Comets skip links, and spare bulbs don't count toward a glow's colors or a sweep's extent.
+In the tables, `string` is a bulb's stretch, or its strand if it's spare, and `along` is from the
+route's start, and keeps growing past its end. The picture has no wire past the last bulb.
 
 ## How it dims
 For each supply and frame, it finds how far the lowest priority has to come down, and touches the
@@ -68,8 +96,8 @@ dim together. The picture charts the result.
 
 ## What's proved, and what's tested
 **Proved,** for any show that's read and played to its end. The numbers are the rules in NOTES.md.
-- (1) Every bulb has exactly one whole-number color in every frame. The bulbs go string by string,
-  in the order of the file's lines, and the table has a row for each in that order, frame by frame.
+- (1) Every bulb has exactly one whole-number color in every frame. The bulbs go in the order of
+  the lines that have them, and the table has a row for each in that order, frame by frame.
 - Each effect's light is counted once, at its own priority, from its start until just before its
   end. A bulb's color is the sum of the priorities' light, each at its dimming level on that bulb's
   supply.
@@ -84,28 +112,36 @@ dim together. The picture charts the result.
 - (5) From one frame to the next, a priority's dimming level moves by at most one frame's share of
   `ease` (rounded up to 0.01%), even where the show loops. That moves a channel by no more than the
   same share of its priorities' light, rounded up. An effect's own changes can still be sudden.
-- (6) A string's bulbs are at even distances along its wire, from one end to the other, to a
+- (6) A string's own bulbs are at even distances along its wire, from one end to the other, to a
   trillionth of its length. That's for any wire from a micron to 1e30 m long.
 - (7) The table's rows, and the colors listed for each bulb in the picture, are the colors that were
   played. The picture then adds a glow, which makes them look brighter.
 - (8) A priority's dimming level on a supply is below full only within `ease` of a frame that's over
   that supply's limit, and in which the priority lights that supply's bulbs.
+- (9) A strand's first bulb is `lead` along its route, and each of the others is one `pitch` further,
+  to a millionth of it. Each belongs to the first stretch within a micron of that distance, or else
+  is spare. With `set`, it has the fewest sets that hold the bulbs that were counted as fitting.
+- (10) A spare bulb is black in every frame. It has the same supply and idle power as the rest of its
+  strand, and the limit in (2) counts it.
 - The level that `power` works out for an effect on a supply is the lowest that it has in any frame
   in which it lights that supply's bulbs.
 
 **Where the proofs stop, and tests take over:**
-- Reading each line's words and numbers, such as a string's supply and watts, an effect's bulbs and
-  priority, and how many frames `length` and `ease` come to. That a good show isn't refused is only
-  tested too.
+- Reading each line's words and numbers, such as a string's supply and watts, a strand's stretches and
+  pitch, an effect's bulbs and priority, and how many frames `length` and `ease` come to. Which
+  shows are refused as mistakes is only tested too.
 - The color that a glow, chase, twinkle or sweep gives one bulb at one moment.
 - The wire's shape: its length, and the point that's a given distance along it. Tests check that it
   meets its hooks, has the sag or length that was asked for, and hangs in balance.
+- The same goes for the point that's a given distance along a route. The count of bulbs that fit is
+  proved to end at one that's on the route, with the next off it, but that no later one fits is only
+  tested. Tests compare both with exact arithmetic, on straight stretches.
 - Where the picture draws each bulb, how it's timed, and the scenery. The chart, the rest of `power`,
   and `bulbs` are only tested too, and so is printing or saving the output.
 
-A script also checks the order, the limits and the colors from the output alone, on 1,800 bulbs.
-Another has Chromium, if it's installed, draw a first frame, and checks that no bulb looks darker
-than the table says. No test watches the animation.
+A script also checks the order, the limits and the colors from the output alone, on 1,800 bulbs, and
+one does so for a strand of a million. Another has Chromium, if it's installed, draw a first frame,
+and checks that no bulb looks darker than the table says. No test watches the animation.
 
 **Checked at run time:** indexes and arithmetic that the compiler couldn't prove safe, and that an
 effect's level is from 0 to 1. A failure stops the program. Tests with extreme and damaged shows
