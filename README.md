@@ -120,7 +120,7 @@ dim together. The picture charts the result.
   that supply's limit, and in which the priority lights that supply's bulbs.
 - (9) A strand's first bulb is `lead` along its route, and each of the others is one `pitch` further,
   to a millionth of it. Each belongs to the first stretch within a micron of that distance, or else
-  is spare. With `set`, it has the fewest sets that hold the bulbs that were counted as fitting.
+  is spare. With `set`, it has whole sets, one more bulb wouldn't fit, and the last set is needed.
 - (10) A spare bulb is black in every frame. It has the same supply and idle power as the rest of its
   strand, and the limit in (2) counts it.
 - The level that `power` works out for an effect on a supply is the lowest that it has in any frame
@@ -133,9 +133,8 @@ dim together. The picture charts the result.
 - The color that a glow, chase, twinkle or sweep gives one bulb at one moment.
 - The wire's shape: its length, and the point that's a given distance along it. Tests check that it
   meets its hooks, has the sag or length that was asked for, and hangs in balance.
-- The same goes for the point that's a given distance along a route. The count of bulbs that fit is
-  proved to end at one that's on the route, with the next off it, but that no later one fits is only
-  tested. Tests compare both with exact arithmetic, on straight stretches.
+- The point that's a given distance along a route, and the report's counts of hung, spare and missing
+  bulbs. Tests compare those with exact arithmetic, on straight stretches.
 - Where the picture draws each bulb, how it's timed, and the scenery. The chart, the rest of `power`,
   and `bulbs` are only tested too, and so is printing or saving the output.
 

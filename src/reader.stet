@@ -9,7 +9,7 @@ import ./show {
   skips_spares,
 }
 import ./statement { Mistake, Statement, largest, parse_all }
-import ./strand { Strand, is_fewest_sets }
+import ./strand { Strand, is_fewest_sets, is_in_range, later_bulbs_are_further }
 import ./wire { Point, TooShort, Wire }
 
 part reader_effects, reader_strands

@@ -113,14 +113,18 @@ fn read_strand(statement: Statement, route: Route) -> Strand {
 }
 
 fn count_bulbs(statement: Statement, strand: Strand, route: Route) -> Size {
+  proved require is_in_range(strand, 1)
   claim if succeeds { 1 <= result <= 1_000_000 }
   claim if succeeds { is_fewest_sets(strand, route, result) }
 
   set = strand.set else return statement.whole("bulbs", 1)
-  count = (strand.room_on(route) + set - 1) / set * set
+  room = strand.room_on(route)
+  count = (room + set - 1) / set * set
   if count > largest {
     fail statement.mistake("these sets come to {count} bulbs, but a strand has at most {largest}")
   }
 
+  proof later_bulbs_are_further(strand, Int(room), Int(count))
+  proof later_bulbs_are_further(strand, Int(count) - set, Int(room) - 1)
   Int(count)
 }

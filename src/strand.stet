@@ -33,10 +33,18 @@ pub spec fn is_in_range(strand: Strand, bulbs: Int) -> Bool {
 }
 
 // If a strand is bought in sets, they fill its route, and one set fewer wouldn't.
-pub spec fn is_fewest_sets(strand: Strand, route: Route, bulbs: Int) -> Bool {
+pub spec fn is_fewest_sets(strand: Strand, route: Route, bulbs: Size) -> Bool {
+  opaque
+
   set = strand.set else return true
-  if not (strand.pitch > 0 and route.reaches(strand.along(0))) { return false }
-  bulbs % set == 0 and bulbs - set < strand.room_on(route) <= bulbs
+  bulbs % set == 0
+    and not route.reaches(strand.along(bulbs))
+    and route.reaches(strand.along(bulbs - set))
+}
+
+pub proof fn later_bulbs_are_further(strand: Strand, early: Size, late: Size) {
+  require is_in_range(strand, late), early <= late
+  claim strand.along(early) <= strand.along(late)
 }
 
 // Rounding never stretches a gap or doubles a bulb, even a million bulbs along.
