@@ -1,14 +1,18 @@
 # Notes
 
 ## Open questions
-None.
+- **What if the floors don't fit a supply?** The ticket doesn't say what happens when every effect is
+  down to its floor and a frame is still over. No output could keep both rules 2 and 11, so `svg`,
+  `table` and `power` refuse the show and exit with 1. Would you rather that it played, went below
+  the floors in just those frames, and said so in `power`?
 
 ## Rules that must always hold
 1. Every bulb has exactly one whole-number color in every frame, listed in wiring order.
 2. No supply is asked for more than its limit, on any frame.
 3. If a supply stays within its limit all through the show, its bulbs are never dimmed.
 4. Of the effects that light an overloaded frame, my less important ones give way first, and no
-   further than that overload calls for.
+   further than that overload calls for. A more important one gives way only for a frame in which the
+   less important ones that light that supply are down to their floors.
 5. From one frame to the next, dimming moves by at most one frame's share of `ease`, both on its way
    into an overload and on its way out.
 6. The bulbs are where the real ones would hang. A string's or a spiral's own bulbs are evenly spaced
@@ -18,6 +22,7 @@ None.
 9. A strand's bulbs are one pitch apart along its route, up to its end. None is stretched, lost or
    doubled.
 10. A spare bulb is always dark, and its idle power counts against its supply's limit.
+11. An effect isn't dimmed below its floor.
 
 ## Other rules
 - A color is red, green and blue, each a whole number from 0 to 255.
@@ -25,8 +30,14 @@ None.
   channel's value. That suits addressable LEDs. Losses in the wire aren't counted, so state a limit
   with some room to spare.
 - A show loops, so an overload at its start is eased into from its end, and the other way round.
-- During a ramp, a higher priority can start to dim before a lower one is quite dark. It's dimmed
-  more than the lower one only while it eases for a frame in which the lower gives that supply no light.
+- During a ramp, a higher priority can start to dim before a lower one has reached its floor. It's
+  dimmed more than the lower one only if that has a floor, or while it eases for a frame in which the
+  lower gives that supply no light.
+- A floor limits the dimming level. Channels are still rounded down afterward, so 30% of 102 is 30, and
+  30% of 3 is dark. One priority's light is added up, to at most 255, before it's dimmed.
+- Floors that don't fit are reported at the supply's line, for the frame in which they need the most.
+  If several supplies are too small, it's the one that's over first. `bulbs` plays nothing, so it
+  still accepts such a show.
 - How far a priority gives way in a frame is worked out with the more important ones at full. If one
   of those is easing for another frame, the power that this frees goes unused.
 - A priority lights a bulb if its effects, before dimming, give any channel at least 1. That counts
