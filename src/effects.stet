@@ -14,7 +14,10 @@ pub data Effect {
   end: F64,
   fade: F64,
   priority: Int,
+  floor: Percent,  // The lowest level that it may be dimmed to.
 }
+
+pub type Percent = Int where 0 <= it <= 100
 
 pub type Palette = List<Color> where it.size > 0
 

@@ -15,6 +15,7 @@ fn effect_of(pattern: Pattern, bulbs: Size = 5) -> Effect {
     end: 9,
     fade: 0,
     priority: 0,
+    floor: 0,
   }
 }
 

@@ -72,6 +72,20 @@ test "an effect's settings are read" {
   expect effect.priority == -3
 }
 
+test "every kind of effect has a floor, which is 0 unless it's given" {
+  kind = each("glow", "chase", "twinkle", "sweep")
+  (setting, floor) = each(("", 0), ("floor=0", 0), ("floor=30", 30), ("floor=100", 100))
+  expect read_effect("{kind} e {setting}").floor == floor
+}
+
+test "a floor that isn't a whole percentage is refused at its line" {
+  floor = each("-1", "101", "12.5", "30.0", "1e1", "30%", "10,20", "half", "99999999999999999999")
+  expect read_effect("\nglow g floor={floor}") fails Mistake {
+    line: some(2),
+    message: "floor must be a whole number from 0 to 100",
+  }
+}
+
 test "a pattern's settings are read, or have the defaults that README.md gives" {
   (line, pattern): (Str, Pattern) = each(
     ("chase c", :chase(Chase { speed: 2, spacing: 2, tail: 1 })),

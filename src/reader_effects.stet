@@ -1,7 +1,9 @@
 // Reads the lines that describe effects.
 part of reader
 
-const effect_keys: [Str] = ["on", "color", "brightness", "start", "end", "fade", "priority"]
+const effect_keys: [Str] = [
+  "on", "color", "brightness", "start", "end", "fade", "priority", "floor",
+]
 
 fn Reader.add_glow(edit self, statement: Statement) {
   statement.allow_only(effect_keys)
@@ -118,6 +120,7 @@ fn Reader.add_effect(
     end,
     fade: statement.number("fade", 0, fallback: 0),
     priority: statement.whole("priority", -largest, fallback: 0),
+    floor: statement.whole("floor", 0, 100, fallback: 0),
   }
 
   @show.effects.push(effect)
