@@ -9,26 +9,36 @@ import ./show { Show }
 
 part ceilings_proofs
 
-// Returns the highest gains that fit, where a tier gives way only if all below it are dark. A tier
-// that gives this supply no light stays at full gain: lowering it would save nothing here, and
-// easing would spread that to the frames in which it does shine.
-pub fn find_ceilings(show: Show, supply: Size, layers: [Layer]) -> List<Gain> {
-  proved require is_within(show, supply, dark_load(show, supply))
-  claim result.size == layers.size
-  claim is_safe(show, supply, layers, result)
-  claim if is_within(show, supply, asked_load(show, supply, layers)) {
-    is_full(result, layers.size)
+// A frame is over this supply's limit even with every tier down to its floor.
+pub data FloorsTooHigh { supply: Size }
+
+// Returns the highest gains that fit, where a tier gives way only if all below it are at their
+// floors. A tier that gives this supply no light stays at full gain: lowering it would save nothing
+// here, and easing would spread that to the frames in which it does shine.
+pub fn find_ceilings(show: Show, supply: Size, layers: [Layer], floors: [Gain]) -> List<Gain> {
+  claim if succeeds { result.size == layers.size }
+  claim if succeeds { is_safe(show, supply, layers, result) }
+  claim if succeeds {
+    if is_within(show, supply, asked_load(show, supply, layers)) { is_full(result, layers.size) }
   }
 
-  claim every tier in 0..result.size {
-    if result[tier] < full_gain { gives_light(show, supply, layers, tier) }
+  claim if succeeds {
+    every tier in 0..result.size {
+      if result[tier] < full_gain { gives_light(show, supply, layers, tier) }
+    }
   }
 
-  claim every tier in 0..result.size, lower in 0..tier {
-    if result[tier] < full_gain and gives_light(show, supply, layers, lower) { result[lower] == 0 }
+  claim if succeeds {
+    every tier in 0..result.size, lower in 0..tier {
+      if result[tier] < full_gain and gives_light(show, supply, layers, lower) {
+        result[lower] == 0
+      }
+    }
   }
 
-  claim every tier in 0..result.size { result[tier] == allowance(show, supply, layers, tier) }
+  claim if succeeds {
+    every tier in 0..result.size { result[tier] == allowance(show, supply, layers, tier) }
+  }
 
   var gains: List<Gain> = List.filled(layers.size, full_gain)
   proof full_gains_draw_all(show, supply, layers, gains)
@@ -45,7 +55,7 @@ pub fn find_ceilings(show: Show, supply: Size, layers: [Layer]) -> List<Gain> {
     }
 
     if not is_lit(show, supply, layers, tier) { continue }
-    gains[tier] = 0
+    gains[tier] = floors[tier]
     if fits(show, supply, layers, gains) {
       raise(show, supply, layers, edit gains, tier)
       proof overload_forces(
@@ -63,9 +73,7 @@ pub fn find_ceilings(show: Show, supply: Size, layers: [Layer]) -> List<Gain> {
     proof overload_forces(show, supply, layers, gains, tier, 0)
   }
 
-  // With all that gives light switched off, only the idle draw is left. So this is never reached.
-  prove false by { dark_gains_draw_idle(show, supply, layers, gains) }
-  panic("the reader refuses a supply that can't feed its bulbs when they're dark")
+  fail FloorsTooHigh { supply }
 }
 
 fn is_lit(show: Show, supply: Size, layers: [Layer], tier: Size) -> Bool {
@@ -78,8 +86,8 @@ fn is_lit(show: Show, supply: Size, layers: [Layer], tier: Size) -> Bool {
   false
 }
 
-// Raises a tier's gain as far as fits, given that it fits at 0 and doesn't at full gain. This has
-// to search, because light that's past 255 costs nothing.
+// Raises a tier's gain as far as fits, given that it fits as it is and doesn't at full gain. This
+// has to search, because light that's past 255 costs nothing.
 fn raise(show: Show, supply: Size, layers: [Layer], edit gains: List<Gain>, tier: Size) {
   proved require tier < gains.size and gains[tier] == 0 and is_safe(show, supply, layers, gains)
   proved require not is_safe(show, supply, layers, gains.with_item_at(tier, full_gain))
@@ -88,7 +96,7 @@ fn raise(show: Show, supply: Size, layers: [Layer], edit gains: List<Gain>, tier
   claim gains[tier] < full_gain
     and not is_safe(show, supply, layers, gains.with_item_at(tier, gains[tier] + 1))
 
-  var fitting: Gain = 0, too_high: Gain = full_gain
+  var fitting: Gain = gains[tier], too_high: Gain = full_gain
   while too_high - fitting > 1 {
     invariant gains == (old gains).with_item_at(tier, gains[tier])
     invariant is_safe(show, supply, layers, (old gains).with_item_at(tier, fitting))

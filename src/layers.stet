@@ -25,6 +25,20 @@ pub fn priorities(show: Show) -> List<Int> {
   Set.of(show.effects.map(effect => effect.priority)).keys().sorted()
 }
 
+// Returns the lowest gain that each tier may have, which is the highest floor among its effects.
+pub fn floors_of(show: Show) -> List<Gain> {
+  priorities(show).map(priority => highest_floor(show.effects, priority))
+}
+
+fn highest_floor(effects: [Effect], priority: Int) -> Gain {
+  var highest: Gain = 0
+  for effect in effects {
+    if effect.priority == priority { highest = max(highest, effect.floor * full_gain / 100) }
+  }
+
+  highest
+}
+
 // Returns a layer for each tier.
 pub fn layers_at(show: Show, frame: Size) -> List<Layer> {
   claim result.size == priorities(show).size

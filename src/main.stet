@@ -5,6 +5,7 @@
 import cli
 import io
 import system
+import ./ceilings { FloorsTooHigh }
 import ./picture
 import ./playback { play }
 import ./power { can_idle }
@@ -46,10 +47,12 @@ fn load(file: cli.FileOrDash, output: Output) -> Show {
   }
 
   text = bytes.utf8() else fail Failure { exit_code: 1, message: "the show isn't UTF-8 text" }
-  reader.read_show(text) catch Mistake(mistake) {
-    place = if mistake.line is some(line) { "line {line}: " } else { "" }
-    fail Failure { exit_code: 1, message: "{place}{mistake.message}" }
-  }
+  reader.read_show(text) catch Mistake(mistake) { fail failure_for(mistake) }
+}
+
+fn failure_for(mistake: Mistake) -> Failure {
+  place = if mistake.line is some(line) { "line {line}: " } else { "" }
+  Failure { exit_code: 1, message: "{place}{mistake.message}" }
 }
 
 // Whether `out` is where these bytes were read from. Standard input or a pipe doesn't say which
@@ -80,7 +83,9 @@ fn run(command: Command) {
     :table(_, _) => tables.write_colors(show, play(show), add)
     :power(_, _) => add(report.describe(show, play(show)))
     :bulbs(_, _) => tables.write_positions(show, add)
-  })
+  }) catch FloorsTooHigh(e) {
+    fail failure_for(report.explain_floors(show, e.supply))
+  }
 }
 
 fn complain(exit_code: u8, message: Str) -> u8 {

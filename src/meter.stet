@@ -1,5 +1,5 @@
-// Measures a played show, for the report and the chart.
-import ./layers { layers_at, undimmed }
+// Measures a show's power, for the report and the chart.
+import ./layers { blend, floors_of, layers_at, undimmed }
 import ./playback { Frame }
 import ./power
 import ./show { Show }
@@ -20,6 +20,15 @@ pub fn measure(show: Show, frames: [Frame]) -> List<Readings> {
   }
 
   supplies
+}
+
+// Returns what a supply would draw in each frame, with every effect down to its floor.
+pub fn measure_floors(show: Show, supply: Size) -> List<Int> {
+  floors = floors_of(show)
+  List.filled_by(show.timing.frames, frame => {
+    layers = layers_at(show, frame)
+    power.draw(show, supply, List.filled_by(show.bulbs.size, bulb => blend(layers, floors, bulb)))
+  })
 }
 
 // Returns the first frame with the most power.

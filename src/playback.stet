@@ -9,8 +9,9 @@ import ./easing {
 }
 import ./effects { light_from }
 import ./layers {
-  Gain, Layer, blend, full_gain, full_gains_give_all, is_as_asked, is_blend, is_full, is_near,
-  is_under, layers_at, priorities, blended, total, near_gains_give_near, no_light_gives_nothing,
+  Gain, Layer, blend, floors_of, full_gain, full_gains_give_all, is_as_asked, is_blend, is_full,
+  is_near, is_under, layers_at, priorities, blended, total, near_gains_give_near,
+  no_light_gives_nothing,
 }
 import ./power { can_idle, load }
 import ./show { Show, skips_spares }
@@ -26,50 +27,63 @@ pub data Frame {
 }
 
 // The layers are painted twice, once to look ahead and once to play, since keeping them for every
-// frame would take several times the memory of the result.
+// frame would take several times the memory of the result. This fails if a frame doesn't fit a
+// supply even with every effect down to its floor.
 pub fn play(show: Show) -> List<Frame> {
   proved require can_idle(show)
 
   // Every bulb has exactly one color in every frame.
-  claim result.size == show.timing.frames
-  claim every frame in result { frame.colors.size == show.bulbs.size }
-
-  // That color is the frame's light, let through by the gains of the bulb's own supply.
-  claim every frame in result {
-    frame.gains.size == show.supplies.size
-      and every gains in frame.gains { gains.size == priorities(show).size }
+  claim if succeeds { result.size == show.timing.frames }
+  claim if succeeds {
+    every frame in result { frame.colors.size == show.bulbs.size }
   }
 
-  claim every frame in 0..result.size, bulb in 0..show.bulbs.size {
-    (played, supply) = (result[frame], show.bulbs[bulb].supply)
-    supply < show.supplies.size
-      and is_blend(played.colors[bulb], layers_at(show, frame), played.gains[supply], bulb)
+  // That color is the frame's light, let through by the gains of the bulb's own supply.
+  claim if succeeds {
+    every frame in result {
+      frame.gains.size == show.supplies.size
+        and every gains in frame.gains { gains.size == priorities(show).size }
+    }
+  }
+
+  claim if succeeds {
+    every frame in 0..result.size, bulb in 0..show.bulbs.size {
+      (played, supply) = (result[frame], show.bulbs[bulb].supply)
+      supply < show.supplies.size
+        and is_blend(played.colors[bulb], layers_at(show, frame), played.gains[supply], bulb)
+    }
   }
 
   // No supply exceeds its limit on any frame.
-  claim every frame in result, supply in 0..show.supplies.size {
-    load(show, supply, frame.colors) <= 765 * show.supplies[supply].limit
+  claim if succeeds {
+    every frame in result, supply in 0..show.supplies.size {
+      load(show, supply, frame.colors) <= 765 * show.supplies[supply].limit
+    }
   }
 
   // The bulbs on a supply that stays within its limit throughout are never dimmed.
-  claim every supply in 0..show.supplies.size {
-    if every frame in 0..show.timing.frames {
-      asked_load(show, supply, layers_at(show, frame)) <= 765 * show.supplies[supply].limit
-    } {
-      every frame in 0..show.timing.frames, bulb in 0..show.bulbs.size {
-        if show.bulbs[bulb].supply == supply {
-          is_as_asked(result[frame].colors[bulb], layers_at(show, frame), bulb)
+  claim if succeeds {
+    every supply in 0..show.supplies.size {
+      if every frame in 0..show.timing.frames {
+        asked_load(show, supply, layers_at(show, frame)) <= 765 * show.supplies[supply].limit
+      } {
+        every frame in 0..show.timing.frames, bulb in 0..show.bulbs.size {
+          if show.bulbs[bulb].supply == supply {
+            is_as_asked(result[frame].colors[bulb], layers_at(show, frame), bulb)
+          }
         }
       }
     }
   }
 
   // A priority is dimmed only near an overloaded frame in which it lights that supply's bulbs.
-  claim every supply in 0..show.supplies.size, tier in 0..priorities(show).size {
-    every frame in 0..result.size {
-      result[frame].gains[supply][tier] == full_gain or any other in 0..result.size {
-        frames_apart(frame, other, result.size) < show.timing.ease_frames
-          and lights_overload(show, supply, layers_at(show, other), tier)
+  claim if succeeds {
+    every supply in 0..show.supplies.size, tier in 0..priorities(show).size {
+      every frame in 0..result.size {
+        result[frame].gains[supply][tier] == full_gain or any other in 0..result.size {
+          frames_apart(frame, other, result.size) < show.timing.ease_frames
+            and lights_overload(show, supply, layers_at(show, other), tier)
+        }
       }
     }
   }
@@ -77,34 +91,41 @@ pub fn play(show: Show) -> List<Frame> {
   // A priority is dimmed no further than some frame's overload calls for, along with the ramp to
   // it. From this and the next claim, playback_rules.stet shows that the less important give way
   // first.
-  claim every supply in 0..show.supplies.size, tier in 0..priorities(show).size {
-    every frame in 0..result.size {
-      any other in 0..result.size {
-        result[frame].gains[supply][tier]
-          >= allowance(show, supply, layers_at(show, other), tier) + ramp(show, frame, other)
+  claim if succeeds {
+    every supply in 0..show.supplies.size, tier in 0..priorities(show).size {
+      every frame in 0..result.size {
+        any other in 0..result.size {
+          result[frame].gains[supply][tier]
+            >= allowance(show, supply, layers_at(show, other), tier) + ramp(show, frame, other)
+        }
       }
     }
   }
 
   // In a frame, it gets no more than that frame allows it.
-  claim every supply in 0..show.supplies.size, tier in 0..priorities(show).size {
-    every frame in 0..result.size {
-      result[frame].gains[supply][tier] <= allowance(show, supply, layers_at(show, frame), tier)
+  claim if succeeds {
+    every supply in 0..show.supplies.size, tier in 0..priorities(show).size {
+      every frame in 0..result.size {
+        result[frame].gains[supply][tier] <= allowance(show, supply, layers_at(show, frame), tier)
+      }
     }
   }
 
   // No gain jumps, even from the last frame to the first.
-  claim every frame in 0..result.size, supply in 0..show.supplies.size {
-    before = result[frame_before(frame, result.size)]
-    step = full_gain.ceil_div(show.timing.ease_frames)
-    is_near(result[frame].gains[supply], before.gains[supply], step)
+  claim if succeeds {
+    every frame in 0..result.size, supply in 0..show.supplies.size {
+      before = result[frame_before(frame, result.size)]
+      step = full_gain.ceil_div(show.timing.ease_frames)
+      is_near(result[frame].gains[supply], before.gains[supply], step)
+    }
   }
 
+  floors = floors_of(show)
   var limits = List<Gains>()
   for frame in 0..show.timing.frames {
     invariant every done in 0..frame { are_ceilings(show, layers_at(show, done), limits[done]) }
 
-    limits.push(ceilings_of(show, layers_at(show, frame)))
+    limits.push(ceilings_of(show, layers_at(show, frame), floors))
   }
 
   plan = ease_all(
@@ -175,11 +196,11 @@ pub fn play(show: Show) -> List<Frame> {
   frames
 }
 
-fn ceilings_of(show: Show, layers: [Layer]) -> Gains {
+fn ceilings_of(show: Show, layers: [Layer], floors: [Gain]) -> Gains {
   proved require can_idle(show)
-  claim are_ceilings(show, layers, result)
+  claim if succeeds { are_ceilings(show, layers, result) }
 
-  List.filled_by(show.supplies.size, supply => find_ceilings(show, supply, layers))
+  List.filled_by(show.supplies.size, supply => find_ceilings(show, supply, layers, floors))
 }
 
 // Eases each tier of each supply by itself.

@@ -61,7 +61,6 @@ data StretchId { string: Size, stretch: Size }
 type Reader {
   show: Show = Show {},
   supplies: Names<Size> = Names { kind: "supply" },
-  supply_lines: List<Int> = [],  // Where each supply is described.
   hooks: Names<Point> = Names { kind: "hook" },
   trunks: Names<Trunk> = Names { kind: "trunk" },
   stretches: Names<StretchLine> = Names { kind: "string" },    // Just those of strands.
@@ -169,8 +168,11 @@ fn Reader.set_timing(edit self, statement: Statement) {
 fn Reader.add_supply(edit self, statement: Statement) {
   statement.allow_only(["watts"])
   @supplies.define(statement, @show.supplies.size)
-  @supply_lines.push(statement.line)
-  @show.supplies.push(Supply { name: statement.name(), limit: statement.thousandths("watts") })
+  @show.supplies.push(Supply {
+    name: statement.name(),
+    limit: statement.thousandths("watts"),
+    line: statement.line,
+  })
 }
 
 fn Reader.check_idle_draws(self) {
@@ -180,7 +182,7 @@ fn Reader.check_idle_draws(self) {
     idle = power.idle_draw(@show, index)
     if idle > power.budget(supply) {
       message = "this supply's bulbs draw {power.watts_text(idle)} even when they're dark"
-      fail Mistake { line: @supply_lines[index], message }
+      fail Mistake { line: supply.line, message }
     }
   }
 }

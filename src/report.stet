@@ -7,6 +7,7 @@ import ./playback { Frame }
 import ./power { watts_text }
 import ./route { Stretch }
 import ./show { LightString, Show }
+import ./statement { Mistake }
 import ./strand { Strand }
 
 pub fn describe(show: Show, frames: [Frame]) -> Text {
@@ -82,6 +83,17 @@ fn describe_power(show: Show, frames: [Frame], supply: Size, readings: Readings)
   }
 
   text
+}
+
+// Says why a supply can't keep the effects at their floors. It gives the worst frame, so that
+// raising the limit to that figure is enough.
+pub fn explain_floors(show: Show, supply: Size) -> Mistake {
+  least = meter.measure_floors(show, supply)
+  worst = peak_frame(least)
+  var message = "the bulbs on {show.supplies[supply].name} draw {watts_text(least[worst])} "
+  message += "at {show.timing.seconds_at(worst).to_fixed(2)} s, even with every effect down to its "
+  message += "floor. Lower a floor, or use a larger supply"
+  Mistake { line: show.supplies[supply].line, message }
 }
 
 // Only the frames in which the effect lights this supply's bulbs count. In the others, its priority

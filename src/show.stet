@@ -29,7 +29,11 @@ pub fn Timing.seconds_at(self, frame: Int) -> F64 { F64(frame) / F64(@fps) }
 
 pub fn Timing.seconds(self) -> F64 { @seconds_at(@frames) }
 
-pub data Supply { name: Text, limit: Milliwatts }
+pub data Supply {
+  name: Text,
+  limit: Milliwatts,
+  line: Int,  // Where the show's file describes it.
+}
 
 pub data Trunk { base: Point, radius: F64, height: F64 }
 
