@@ -22,7 +22,7 @@ const template = """
   string back hooks=b,a
   strand bought along=drape,coil supply=plug set=2 pitch=4 lead=~0 watts=~0.3 idle=~0
   strand owned along=back supply=plug bulbs=3 pitch=~3 lead=~1 watts=0.3
-  glow g brightness=~50 start=~0 end=~1 fade=~0.2 priority=~1
+  glow g brightness=~50 start=~0 end=~1 fade=~0.2 priority=~1 floor=~0
   chase c speed=~1 spacing=~2 tail=~0.001
   twinkle t period=~1 density=~50 seed=~3
   sweep s toward=~1,~0,0 width=~1 period=~1
@@ -40,7 +40,10 @@ table Odd | text: Str {
 
 fn outputs_of(text: Str) -> List<u8> {
   show = read_show(text)
-  frames = play(show)
+  frames = play(show) catch e {
+    return report.explain_floors(show, e.supply).message.into_bytes()
+  }
+
   var output = report.describe(show, frames).into_bytes()
   tables.write_positions(show, piece => output.extend(piece))
   tables.write_colors(show, frames, piece => output.extend(piece))
@@ -53,7 +56,9 @@ fn expect_refused_or_finite(text: Str) {
   expect not output.contains("NaN") and not output.contains("Infinity")
 }
 
-test "the template is a good show" { expect outputs_of(template.replace("~", "")).size > 0 }
+test "the template is a good show" {
+  expect outputs_of(template.replace("~", "")).ends_with("</svg>\n")
+}
 
 test "extreme numbers are refused, or give finite output" (changes: [(u8, Odd); 3]) {
   set_time_limit(120s)

@@ -65,7 +65,7 @@ data Cue {
 }
 
 // The supplies' strings alternate. Supply 0 idles at 40 mW, and supply 1 at 30.
-fn show_of(cues: [Cue], spare_milliwatts: [Int], ease_seconds: Int) -> Show {
+fn show_of(cues: [Cue], spare_milliwatts: [Int], ease_seconds: Int, floors: [Int] = []) -> Show {
   var text = """
     {hooks}
     show length=6 fps=2 ease={ease_seconds}
@@ -79,6 +79,7 @@ fn show_of(cues: [Cue], spare_milliwatts: [Int], ease_seconds: Int) -> Show {
     text += "\n{cue.kind.name} e{at} color={cue.color.name} priority={cue.priority}"
     text += " start={cue.start} end={cue.start + cue.lasts + 1}"
     if cue.string is some(string) { text += " on=s{string}" }
+    if floors.get(at) is some(floor) { text += " floor={floor}" }
   }
 
   read_show(text)
@@ -166,5 +167,80 @@ fn check_gains(show: Show, frames: [Frame], at: Int, supply: Int, ease_frames: I
         expect gains[lower] <= gains[tier]
       }
     }
+  }
+}
+
+// The rest is a slow model of floors, from the ticket's words. It has one of these for each of the
+// priorities 0, 1 and 2.
+data Rank { light: List<Color>, level: Int = 10_000 }
+
+fn mixed(ranks: [Rank]) -> List<Color> {
+  List.filled_by(7, bulb => Color {
+    red: u8(min(ranks.sum(rank => rank.level * rank.light[bulb].red) / 10_000, 255)),
+    green: u8(min(ranks.sum(rank => rank.level * rank.light[bulb].green) / 10_000, 255)),
+    blue: u8(min(ranks.sum(rank => rank.level * rank.light[bulb].blue) / 10_000, 255)),
+  })
+}
+
+// Turns each priority down in turn until the frame fits, or returns none if it never does.
+fn turned_down(show: Show, frame: Int, supply: Int, floors: [Int]) -> List<Rank>? {
+  var ranks = List.filled(3, Rank { light: List.filled(7, color.black) })
+  for effect in show.effects {
+    effect.paint(F64(frame) / 2, edit ranks[effect.priority].light)
+  }
+
+  for priority, floor in floors {
+    if not shines(show, frame, supply, priority) { continue }
+    while ranks[priority].level > floor * 100 and is_over(show, supply, mixed(ranks)) {
+      // Try a whole percent, which only saves time.
+      ranks[priority].level -= 100
+      if not is_over(show, supply, mixed(ranks)) {
+        ranks[priority].level += 100
+        while is_over(show, supply, mixed(ranks)) { ranks[priority].level -= 1 }
+      }
+    }
+  }
+
+  if is_over(show, supply, mixed(ranks)) { none } else { ranks }
+}
+
+// Returns a frame's colors, with each priority on the lowest ramp from any frame.
+fn ramped(alone: [List<Rank>], frame: Int, step: Int) -> List<Color> {
+  var ranks = copy alone[frame]
+  for priority, edit rank in ranks {
+    for other in 0..12 {
+      apart = min((frame - other).abs(), 12 - (frame - other).abs())
+      rank.level = min(rank.level, alone[other][priority].level + step * apart)
+    }
+  }
+
+  mixed(ranks)
+}
+
+test "a show with floors plays, or is refused, as a slow model says" (
+  cues: List<(Cue, effects.Percent?)>,
+  spare: [u8; 2],
+  ease_seconds: Few,
+) {
+  set_time_limit(120s)
+  asked = cues.map(((_, floor)) => floor else 0)
+  show = show_of(cues.map(((cue, _)) => cue), spare.map(each => Int(each) * 7), ease_seconds, asked)
+  var floors = [0, 0, 0]
+  for at, (cue, _) in cues { floors[cue.priority] = max(floors[cue.priority], asked[at]) }
+
+  // Each supply has the frames that fit it.
+  alone = List.filled_by(2, supply => {
+    List.filled_by(12, frame => turned_down(show, frame, supply, floors)).filter_map(each => each)
+  })
+
+  frames = play(show) catch e {
+    expect alone[e.supply].size < 12
+    return
+  }
+
+  expect alone.all(fitting => fitting.size == 12)
+  for at, frame in frames {
+    expected = alone.map(fitting => ramped(fitting, at, 10_000 / max(ease_seconds * 2, 1)))
+    expect frame.colors == List.filled_by(7, bulb => expected[show.bulbs[bulb].supply][bulb])
   }
 }
