@@ -30,8 +30,8 @@ string eaves    hooks=eave-1,eave-2,eave-3,eave-4 length=7
 string swag     hooks=eave-4,fork sag=0.7
 spiral oak-wrap trunk=oak from=3.1 to=0.15 turns=-9
 
-# Higher priorities are dimmed last.
-glow    candle  priority=0 color=warm brightness=40
+# Higher priorities are dimmed last. The candle's floor keeps the steps lit through the finale.
+glow    candle  priority=0 color=warm brightness=40 floor=30
 twinkle frost   priority=1 color=ice,white density=18 period=1.2
 chase   candy   priority=2 color=red,green on=gable,eaves,rail-left,rail-right end=8 fade=1 spacing=1.6 tail=1.4
 chase   trees   priority=2 color=gold,orange on=birch-wrap,swag,oak-wrap end=8 fade=1 speed=5 spacing=7 tail=5

@@ -244,3 +244,17 @@ test "a show with floors plays, or is refused, as a slow model says" (
     expect frame.colors == List.filled_by(7, bulb => expected[show.bulbs[bulb].supply][bulb])
   }
 }
+
+const example: [u8] = embed "../examples/porch.show"
+
+test "the example's candle keeps every hung bulb lit, at 30% or more" {
+  show = read_show(example.utf8_lossy())
+  frames = play(show)
+  for frame in frames {
+    for at, bulb in show.bulbs {
+      expect (frame.colors[at] == color.black) == (bulb.stretch is none)
+    }
+  }
+
+  expect frames.map(frame => frame.gains[0][0]).min() == 3000
+}
