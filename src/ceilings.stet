@@ -16,6 +16,8 @@ pub data FloorsTooHigh { supply: Size }
 // floors. A tier that gives this supply no light stays at full gain: lowering it would save nothing
 // here, and easing would spread that to the frames in which it does shine.
 pub fn find_ceilings(show: Show, supply: Size, layers: [Layer], floors: [Gain]) -> List<Gain> {
+  proved require floors.size == layers.size
+  claim succeeds == is_safe(show, supply, layers, floors)
   claim if succeeds { result.size == layers.size }
   claim if succeeds { is_safe(show, supply, layers, result) }
   claim if succeeds {
@@ -31,19 +33,22 @@ pub fn find_ceilings(show: Show, supply: Size, layers: [Layer], floors: [Gain]) 
   claim if succeeds {
     every tier in 0..result.size, lower in 0..tier {
       if result[tier] < full_gain and gives_light(show, supply, layers, lower) {
-        result[lower] == 0
+        result[lower] == floors[lower]
       }
     }
   }
 
   claim if succeeds {
-    every tier in 0..result.size { result[tier] == allowance(show, supply, layers, tier) }
+    every tier in 0..result.size {
+      result[tier] == allowance(show, supply, layers, floors, tier)
+    }
   }
 
   var gains: List<Gain> = List.filled(layers.size, full_gain)
   proof full_gains_draw_all(show, supply, layers, gains)
   if fits(show, supply, layers, gains) {
-    proof best_is_allowance(show, supply, layers, gains)
+    proof best_is_allowance(show, supply, layers, floors, gains)
+    proof lower_gains_draw_less(show, supply, layers, floors, gains)
     return gains
   }
 
@@ -51,7 +56,11 @@ pub fn find_ceilings(show: Show, supply: Size, layers: [Layer], floors: [Gain]) 
     invariant gains.size == layers.size and not is_safe(show, supply, layers, gains)
     invariant every each in 0..layers.size {
       gains[each] == full_gain
-        or (each < tier and is_forced(show, supply, layers, each, gains[each]))
+        or (each < tier and is_forced(show, supply, layers, floors, each, gains[each]))
+    }
+
+    invariant every each in 0..tier {
+      gains[each] == floors[each] or not gives_light(show, supply, layers, each)
     }
 
     if not is_lit(show, supply, layers, tier) { continue }
@@ -62,17 +71,20 @@ pub fn find_ceilings(show: Show, supply: Size, layers: [Layer], floors: [Gain]) 
         show,
         supply,
         layers,
+        floors,
         gains.with_item_at(tier, gains[tier] + 1),
         tier,
         gains[tier],
       )
-      proof best_is_allowance(show, supply, layers, gains)
+      proof best_is_allowance(show, supply, layers, floors, gains)
+      proof lower_gains_draw_less(show, supply, layers, floors, gains)
       return gains
     }
 
-    proof overload_forces(show, supply, layers, gains, tier, 0)
+    proof overload_forces(show, supply, layers, floors, gains, tier, floors[tier])
   }
 
+  proof lower_gains_draw_less(show, supply, layers, gains, floors)
   fail FloorsTooHigh { supply }
 }
 
@@ -89,11 +101,11 @@ fn is_lit(show: Show, supply: Size, layers: [Layer], tier: Size) -> Bool {
 // Raises a tier's gain as far as fits, given that it fits as it is and doesn't at full gain. This
 // has to search, because light that's past 255 costs nothing.
 fn raise(show: Show, supply: Size, layers: [Layer], edit gains: List<Gain>, tier: Size) {
-  proved require tier < gains.size and gains[tier] == 0 and is_safe(show, supply, layers, gains)
+  proved require tier < gains.size and is_safe(show, supply, layers, gains)
   proved require not is_safe(show, supply, layers, gains.with_item_at(tier, full_gain))
   claim gains == (old gains).with_item_at(tier, gains[tier])
   claim is_safe(show, supply, layers, gains)
-  claim gains[tier] < full_gain
+  claim (old gains)[tier] <= gains[tier] < full_gain
     and not is_safe(show, supply, layers, gains.with_item_at(tier, gains[tier] + 1))
 
   var fitting: Gain = gains[tier], too_high: Gain = full_gain
@@ -102,7 +114,7 @@ fn raise(show: Show, supply: Size, layers: [Layer], edit gains: List<Gain>, tier
     invariant is_safe(show, supply, layers, (old gains).with_item_at(tier, fitting))
 
     // The search ends with these two side by side, so no higher gain fits.
-    invariant fitting < too_high
+    invariant (old gains)[tier] <= fitting < too_high
       and not is_safe(show, supply, layers, (old gains).with_item_at(tier, too_high))
 
     gains[tier] = (fitting + too_high) / 2
@@ -154,50 +166,75 @@ pub spec fn is_safe(show: Show, supply: Int, layers: [Layer], gains: [Gain]) -> 
   is_within(show, supply, blended_load(show, supply, layers, gains))
 }
 
-// Whether a frame would fit with one tier at this gain, every less important one switched off, and
+// Whether a frame would fit with one tier at this gain, every less important one at its floor, and
 // every more important one at full.
-pub spec fn has_room(show: Show, supply: Int, layers: [Layer], tier: Int, gain: Gain) -> Bool {
-  is_safe(show, supply, layers, giving_way(layers.size, tier, gain))
+pub spec fn has_room(
+  show: Show,
+  supply: Int,
+  layers: [Layer],
+  floors: [Gain],
+  tier: Int,
+  gain: Gain,
+) -> Bool {
+  is_safe(show, supply, layers, giving_way(floors, tier, gain))
 }
 
-spec fn giving_way(tiers: Int, tier: Int, gain: Gain) -> List<Gain> {
-  claim result.size == max(tiers, 0)
-  claim every each in 0..tiers {
-    result[each] == if each < tier { 0 } else if each == tier { gain } else { full_gain }
+spec fn giving_way(floors: [Gain], tier: Int, gain: Gain) -> List<Gain> {
+  claim result.size == floors.size
+  claim every each, floor in floors {
+    result[each] == if each < tier { floor } else if each == tier { gain } else { full_gain }
   }
 
-  if tiers <= 0 { return [] }
-  last: Gain = if tiers - 1 < tier { 0 } else if tiers - 1 == tier { gain } else { full_gain }
-  giving_way(tiers - 1, tier, gain) + [last]
+  floor = floors.last() else return []
+  top = floors.size - 1
+  last: Gain = if top < tier { floor } else if top == tier { gain } else { full_gain }
+  giving_way(floors[..top], tier, gain) + [last]
 }
 
-// What one frame lets a tier have: the highest gain that there's room for, or 0 if there's none. It
-// asks nothing of a tier that gives no light.
-pub spec fn allowance(show: Show, supply: Int, layers: [Layer], tier: Int) -> Gain {
+// What one frame lets a tier have: the highest gain that there's room for, but at least its floor.
+// It asks nothing of a tier that gives no light.
+pub spec fn allowance(show: Show, supply: Int, layers: [Layer], floors: [Gain], tier: Int) -> Gain {
   opaque
+
+  claim if 0 <= tier < floors.size { result >= floors[tier] }
 
   if not gives_light(show, supply, layers, tier) { return full_gain }
-  highest_with_room(show, supply, layers, tier, full_gain)
+  max(highest_with_room(show, supply, layers, floors, tier, full_gain), floors.get(tier) else 0)
 }
 
-spec fn highest_with_room(show: Show, supply: Int, layers: [Layer], tier: Int, most: Gain) -> Gain {
+spec fn highest_with_room(
+  show: Show,
+  supply: Int,
+  layers: [Layer],
+  floors: [Gain],
+  tier: Int,
+  most: Gain,
+) -> Gain {
   claim result <= most
-  claim result == 0 or has_room(show, supply, layers, tier, result)
+  claim result == 0 or has_room(show, supply, layers, floors, tier, result)
   claim every gain: Gain {
-    if result < gain <= most { not has_room(show, supply, layers, tier, gain) }
+    if result < gain <= most { not has_room(show, supply, layers, floors, tier, gain) }
   }
 
-  if most == 0 or has_room(show, supply, layers, tier, most) { return most }
-  highest_with_room(show, supply, layers, tier, most - 1)
+  if most == 0 or has_room(show, supply, layers, floors, tier, most) { return most }
+  highest_with_room(show, supply, layers, floors, tier, most - 1)
 }
 
-// Whether a tier gives light, and there's no room for it to be one level above this gain.
-pub spec fn is_forced(show: Show, supply: Int, layers: [Layer], tier: Int, gain: Int) -> Bool {
+// Whether a tier gives light, may have this gain, and has no room to be one level above it.
+pub spec fn is_forced(
+  show: Show,
+  supply: Int,
+  layers: [Layer],
+  floors: [Gain],
+  tier: Int,
+  gain: Int,
+) -> Bool {
   opaque
 
-  0 <= gain < full_gain
+  0 <= tier < floors.size
+    and floors[tier] <= gain < full_gain
     and gives_light(show, supply, layers, tier)
-    and not has_room(show, supply, layers, tier, gain + 1)
+    and not has_room(show, supply, layers, floors, tier, gain + 1)
 }
 
 pub spec fn asked_share(show: Show, supply: Int, layers: [Layer], at: Int) -> Int {

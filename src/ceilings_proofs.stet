@@ -14,7 +14,7 @@ proof fn full_gains_draw_all(show: Show, supply: Int, layers: [Layer], gains: [G
   }
 }
 
-proof fn dark_gains_draw_idle(show: Show, supply: Int, layers: [Layer], gains: [Gain]) {
+pub proof fn dark_gains_draw_idle(show: Show, supply: Int, layers: [Layer], gains: [Gain]) {
   require gains.size == layers.size
   require every tier in 0..gains.size {
     gains[tier] == 0 or not gives_light(show, supply, layers, tier)
@@ -64,44 +64,57 @@ proof fn overload_forces(
   show: Show,
   supply: Int,
   layers: [Layer],
+  floors: [Gain],
   gains: [Gain],
   tier: Int,
   gain: Gain,
 ) {
-  require gains.size == layers.size,
-    0 <= tier < layers.size,
-    gain < full_gain,
-    gains[tier] <= gain + 1
+  require gains.size == layers.size, floors.size == layers.size, 0 <= tier < layers.size
+  require floors[tier] <= gain, gains[tier] <= gain + 1
   require gives_light(show, supply, layers, tier), not is_safe(show, supply, layers, gains)
   require every lower in 0..tier {
-    gains[lower] == 0 or not gives_light(show, supply, layers, lower)
+    gains[lower] == floors[lower] or not gives_light(show, supply, layers, lower)
   }
 
-  claim is_forced(show, supply, layers, tier, gain)
+  claim gain == full_gain or is_forced(show, supply, layers, floors, tier, gain)
 
-  lower_gains_draw_less(show, supply, layers, gains, giving_way(layers.size, tier, gain + 1))
+  if gain < full_gain {
+    lower_gains_draw_less(show, supply, layers, gains, giving_way(floors, tier, gain + 1))
+  }
 }
 
 // Gains that fit, and give way in order and only where they're forced to, are the allowances.
-proof fn best_is_allowance(show: Show, supply: Int, layers: [Layer], gains: [Gain]) {
-  require gains.size == layers.size, is_safe(show, supply, layers, gains)
+proof fn best_is_allowance(
+  show: Show,
+  supply: Int,
+  layers: [Layer],
+  floors: [Gain],
+  gains: [Gain],
+) {
+  require gains.size == layers.size,
+    floors.size == layers.size,
+    is_safe(show, supply, layers, gains)
   require every tier in 0..gains.size {
-    gains[tier] == full_gain or is_forced(show, supply, layers, tier, gains[tier])
+    gains[tier] == full_gain or is_forced(show, supply, layers, floors, tier, gains[tier])
   }
 
   require every tier in 0..gains.size, lower in 0..tier {
-    if gains[tier] < full_gain and gives_light(show, supply, layers, lower) { gains[lower] == 0 }
+    if gains[tier] < full_gain and gives_light(show, supply, layers, lower) {
+      gains[lower] == floors[lower]
+    }
   }
 
-  claim every tier in 0..gains.size { gains[tier] == allowance(show, supply, layers, tier) }
+  claim every tier in 0..gains.size { gains[tier] == allowance(show, supply, layers, floors, tier) }
 
-  prove every tier in 0..gains.size { gains[tier] == allowance(show, supply, layers, tier) } by {
+  prove every tier in 0..gains.size {
+    gains[tier] == allowance(show, supply, layers, floors, tier)
+  } by {
     if gains[tier] < full_gain {
-      forced_is_over_allowance(show, supply, layers, tier, gains[tier])
+      forced_is_over_allowance(show, supply, layers, floors, tier, gains[tier])
     }
 
-    if gains[tier] > 0 and gives_light(show, supply, layers, tier) {
-      lower_gains_draw_less(show, supply, layers, giving_way(layers.size, tier, gains[tier]), gains)
+    if gains[tier] > floors[tier] and gives_light(show, supply, layers, tier) {
+      lower_gains_draw_less(show, supply, layers, giving_way(floors, tier, gains[tier]), gains)
     }
   }
 }
@@ -110,35 +123,61 @@ pub proof fn forced_is_over_allowance(
   show: Show,
   supply: Int,
   layers: [Layer],
+  floors: [Gain],
   tier: Int,
   gain: Gain,
 ) {
-  require is_forced(show, supply, layers, tier, gain)
-  claim allowance(show, supply, layers, tier) <= gain
+  require floors.size == layers.size, is_forced(show, supply, layers, floors, tier, gain)
+  claim allowance(show, supply, layers, floors, tier) <= gain
 
-  most = allowance(show, supply, layers, tier)
+  most = allowance(show, supply, layers, floors, tier)
   if most > gain {
     lower_gains_draw_less(
       show,
       supply,
       layers,
-      giving_way(layers.size, tier, gain + 1),
-      giving_way(layers.size, tier, most),
+      giving_way(floors, tier, gain + 1),
+      giving_way(floors, tier, most),
     )
   }
 }
 
-pub proof fn allowance_is_forced(show: Show, supply: Int, layers: [Layer], tier: Int, gain: Gain) {
-  require allowance(show, supply, layers, tier) <= gain < full_gain
-  claim is_forced(show, supply, layers, tier, gain)
+pub proof fn allowance_is_forced(
+  show: Show,
+  supply: Int,
+  layers: [Layer],
+  floors: [Gain],
+  tier: Int,
+  gain: Gain,
+) {
+  require 0 <= tier < floors.size, allowance(show, supply, layers, floors, tier) <= gain < full_gain
+  claim is_forced(show, supply, layers, floors, tier, gain)
 }
 
-// If a tier has to give way at all, there's no room for a less important one.
-pub proof fn lower_tiers_go_dark(show: Show, supply: Int, layers: [Layer], tier: Int, lower: Int) {
-  require 0 <= lower < tier < layers.size, allowance(show, supply, layers, tier) < full_gain
+// If a tier has to give way at all, a less important one has no room above its floor.
+pub proof fn lower_tiers_reach_floors(
+  show: Show,
+  supply: Int,
+  layers: [Layer],
+  floors: [Gain],
+  tier: Int,
+  lower: Int,
+) {
+  require floors.size == layers.size, 0 <= lower < tier < layers.size
+  require allowance(show, supply, layers, floors, tier) < full_gain
   require gives_light(show, supply, layers, lower)
-  claim allowance(show, supply, layers, lower) == 0
+  claim allowance(show, supply, layers, floors, lower) == floors[lower]
 
-  overload_forces(show, supply, layers, giving_way(layers.size, tier, full_gain), lower, 0)
-  forced_is_over_allowance(show, supply, layers, lower, 0)
+  overload_forces(
+    show,
+    supply,
+    layers,
+    floors,
+    giving_way(floors, tier, full_gain),
+    lower,
+    floors[lower],
+  )
+  if floors[lower] < full_gain {
+    forced_is_over_allowance(show, supply, layers, floors, lower, floors[lower])
+  }
 }

@@ -27,10 +27,17 @@ pub fn priorities(show: Show) -> List<Int> {
 
 // Returns the lowest gain that each tier may have, which is the highest floor among its effects.
 pub fn floors_of(show: Show) -> List<Gain> {
+  claim result.size == priorities(show).size
+  claim every tier, priority in priorities(show) {
+    is_highest_floor(result[tier], show.effects, priority)
+  }
+
   priorities(show).map(priority => highest_floor(show.effects, priority))
 }
 
 fn highest_floor(effects: [Effect], priority: Int) -> Gain {
+  claim is_highest_floor(result, effects, priority)
+
   var highest: Gain = 0
   for effect in effects {
     if effect.priority == priority { highest = max(highest, effect.floor * full_gain / 100) }
@@ -128,6 +135,15 @@ spec fn light_at_priority(
   } else {
     0
   })
+}
+
+// Whether a gain is the highest floor among the effects of one priority. A percent is 100 levels.
+spec fn is_highest_floor(gain: Gain, effects: [Effect], priority: Int) -> Bool {
+  every effect in effects {
+    if effect.priority == priority { gain >= 100 * effect.floor }
+  }
+    and (gain == 0
+      or any effect in effects { effect.priority == priority and gain == 100 * effect.floor })
 }
 
 // Whether a layer has the light of all the effects of one priority, and of no others.

@@ -1,7 +1,7 @@
 // Plays a whole show, dimmed to fit its supplies.
 import ./ceilings {
-  allowance, is_forced, lower_tiers_go_dark, allowance_is_forced, asked_load, blended_load,
-  find_ceilings, gives_light, is_safe, is_within, lower_gains_draw_less,
+  allowance, is_forced, lower_tiers_reach_floors, allowance_is_forced, asked_load, blended_load,
+  find_ceilings, gives_light, is_safe, is_within, lower_gains_draw_less, dark_gains_draw_idle,
 }
 import ./color { Color }
 import ./easing {
@@ -30,7 +30,10 @@ pub data Frame {
 // frame would take several times the memory of the result. This fails if a frame doesn't fit a
 // supply even with every effect down to its floor.
 pub fn play(show: Show) -> List<Frame> {
-  proved require can_idle(show)
+  // A show is refused just when its floors don't fit.
+  claim succeeds == every frame in 0..show.timing.frames {
+    floors_fit(show, layers_at(show, frame), floors_of(show))
+  }
 
   // Every bulb has exactly one color in every frame.
   claim if succeeds { result.size == show.timing.frames }
@@ -96,7 +99,8 @@ pub fn play(show: Show) -> List<Frame> {
       every frame in 0..result.size {
         any other in 0..result.size {
           result[frame].gains[supply][tier]
-            >= allowance(show, supply, layers_at(show, other), tier) + ramp(show, frame, other)
+            >= allowance(show, supply, layers_at(show, other), floors_of(show), tier)
+              + ramp(show, frame, other)
         }
       }
     }
@@ -106,7 +110,8 @@ pub fn play(show: Show) -> List<Frame> {
   claim if succeeds {
     every supply in 0..show.supplies.size, tier in 0..priorities(show).size {
       every frame in 0..result.size {
-        result[frame].gains[supply][tier] <= allowance(show, supply, layers_at(show, frame), tier)
+        result[frame].gains[supply][tier]
+          <= allowance(show, supply, layers_at(show, frame), floors_of(show), tier)
       }
     }
   }
@@ -123,7 +128,9 @@ pub fn play(show: Show) -> List<Frame> {
   floors = floors_of(show)
   var limits = List<Gains>()
   for frame in 0..show.timing.frames {
-    invariant every done in 0..frame { are_ceilings(show, layers_at(show, done), limits[done]) }
+    invariant every done in 0..frame {
+      are_ceilings(show, layers_at(show, done), floors, limits[done])
+    }
 
     limits.push(ceilings_of(show, layers_at(show, frame), floors))
   }
@@ -172,7 +179,8 @@ pub fn play(show: Show) -> List<Frame> {
     every frame in 0..frames.size {
       any other in 0..frames.size {
         frames[frame].gains[supply][tier]
-          >= allowance(show, supply, layers_at(show, other), tier) + ramp(show, frame, other)
+          >= allowance(show, supply, layers_at(show, other), floors_of(show), tier)
+            + ramp(show, frame, other)
       }
     }
   } by {
@@ -197,8 +205,9 @@ pub fn play(show: Show) -> List<Frame> {
 }
 
 fn ceilings_of(show: Show, layers: [Layer], floors: [Gain]) -> Gains {
-  proved require can_idle(show)
-  claim if succeeds { are_ceilings(show, layers, result) }
+  proved require floors.size == layers.size
+  claim succeeds == floors_fit(show, layers, floors)
+  claim if succeeds { are_ceilings(show, layers, floors, result) }
 
   List.filled_by(show.supplies.size, supply => find_ceilings(show, supply, layers, floors))
 }
@@ -277,12 +286,16 @@ spec fn lights_overload(show: Show, supply: Int, layers: [Layer], tier: Int) -> 
   not is_within(show, supply, asked) and gives_light(show, supply, layers, tier)
 }
 
-spec fn are_ceilings(show: Show, layers: [Layer], gains: Gains) -> Bool {
+spec fn floors_fit(show: Show, layers: [Layer], floors: [Gain]) -> Bool {
+  every supply in 0..show.supplies.size { is_safe(show, supply, layers, floors) }
+}
+
+spec fn are_ceilings(show: Show, layers: [Layer], floors: [Gain], gains: Gains) -> Bool {
   gains.size == show.supplies.size and every supply in 0..gains.size {
     gains[supply].size == layers.size
       and is_safe(show, supply, layers, gains[supply])
       and every tier in 0..layers.size {
-        gains[supply][tier] == allowance(show, supply, layers, tier)
+        gains[supply][tier] == allowance(show, supply, layers, floors, tier)
           and if gains[supply][tier] < full_gain { lights_overload(show, supply, layers, tier) }
       }
       and if is_within(show, supply, asked_load(show, supply, layers)) {

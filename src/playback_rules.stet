@@ -4,7 +4,7 @@ part of playback
 // Dimming never makes a color jump. An LED is within a step's share of its light, and rounding, of
 // what it would show if the gains had stayed as they were in the frame before.
 pub proof fn colors_never_jump(show: Show, frame: Size, bulb: Size, led: color.Led) {
-  require can_idle(show), frame < show.timing.frames, bulb < show.bulbs.size
+  require frame < show.timing.frames, bulb < show.bulbs.size
   claim if play(show) returns frames and layers_at(show, frame) returns layers {
     before = frames[frame_before(frame, frames.size)]
     unchanged = blended(layers, before.gains[show.bulbs[bulb].supply], bulb, led)
@@ -25,7 +25,7 @@ pub proof fn colors_never_jump(show: Show, frame: Size, bulb: Size, led: color.L
 
 // Rule 10: a spare bulb is dark in every frame.
 pub proof fn spare_bulbs_stay_dark(show: Show, frame: Size, bulb: Size) {
-  require can_idle(show), skips_spares(show.effects, show.bulbs), frame < show.timing.frames
+  require skips_spares(show.effects, show.bulbs), frame < show.timing.frames
   require bulb < show.bulbs.size, show.bulbs[bulb].stretch is none
   claim if play(show) returns frames and layers_at(show, frame) returns _ {
     frames[frame].colors[bulb] == color.black
@@ -43,7 +43,7 @@ pub proof fn spare_bulbs_stay_dark(show: Show, frame: Size, bulb: Size) {
 
 // Rule 4: whenever a priority is dimmed, some frame is the cause of it.
 pub proof fn less_important_give_way_first(show: Show, supply: Size, tier: Size, frame: Size) {
-  require can_idle(show), supply < show.supplies.size, frame < show.timing.frames
+  require supply < show.supplies.size, frame < show.timing.frames
   require every each in 0..show.timing.frames { layers_at(show, each) returns _ }
   claim if play(show) returns frames and tier < priorities(show).size {
     gains = frames[frame].gains[supply]
@@ -51,6 +51,7 @@ pub proof fn less_important_give_way_first(show: Show, supply: Size, tier: Size,
       is_cause(
         show,
         supply,
+        floors_of(show),
         tier,
         gains,
         ramp(show, frame, other),
@@ -64,10 +65,11 @@ pub proof fn less_important_give_way_first(show: Show, supply: Size, tier: Size,
     gains = frames[frame].gains[supply]
     prove every other in 0..frames.size {
       (layers, rise) = (layers_at(show, other), ramp(show, frame, other))
-      if allowance(show, supply, layers, tier) + rise <= gains[tier] < full_gain {
+      if allowance(show, supply, layers, floors_of(show), tier) + rise <= gains[tier] < full_gain {
         is_cause(
           show,
           supply,
+          floors_of(show),
           tier,
           gains,
           ramp(show, frame, other),
@@ -77,15 +79,16 @@ pub proof fn less_important_give_way_first(show: Show, supply: Size, tier: Size,
       }
     } by {
       (layers, rise) = (layers_at(show, other), ramp(show, frame, other))
-      if allowance(show, supply, layers, tier) + rise <= gains[tier] < full_gain {
+      if allowance(show, supply, layers, floors_of(show), tier) + rise <= gains[tier] < full_gain {
         // What's left of the gain, without the ramp, is at least what that frame allows.
-        allowance_is_forced(show, supply, layers, tier, gains[tier] - rise)
+        allowance_is_forced(show, supply, layers, floors_of(show), tier, gains[tier] - rise)
         prove every lower in 0..tier {
           if gives_light(show, supply, layers, lower) {
-            frames[other].gains[supply][lower] == 0 and gains[lower] <= gains[tier]
+            frames[other].gains[supply][lower] == floors_of(show)[lower]
+              and gains[lower] <= floors_of(show)[lower] + rise
           }
         } by {
-          lower_tiers_go_dark(show, supply, layers, tier, lower)
+          lower_tiers_reach_floors(show, supply, layers, floors_of(show), tier, lower)
           stays_on_ramp(show, frames, supply, lower, frame, other)
         }
       }
@@ -95,11 +98,12 @@ pub proof fn less_important_give_way_first(show: Show, supply: Size, tier: Size,
 
 // Whether the frame that has these layers is a good reason for a tier's gain `here`, where a ramp
 // from that frame has risen by `rise`. The tier lights that frame, and one level more would
-// overload it even with all less important tiers switched off. Those that light it are dark
-// `there`, and are dimmed at least as much `here`.
+// overload it even with all less important tiers at their floors. Those that light it are at their
+// floors `there`, and no higher `here` than the ramp from that.
 spec fn is_cause(
   show: Show,
   supply: Int,
+  floors: [Gain],
   tier: Size,
   here: [Gain],
   rise: Int,
@@ -108,10 +112,13 @@ spec fn is_cause(
 ) -> Bool {
   tier < here.size
     and tier < there.size
-    and is_forced(show, supply, layers, tier, here[tier] - rise)
+    and tier < floors.size
+    and is_forced(show, supply, layers, floors, tier, here[tier] - rise)
     and every lower in 0..tier {
       if gives_light(show, supply, layers, lower) {
-        there[lower] == 0 and here[lower] <= here[tier]
+        there[lower] == floors[lower]
+          and here[lower] <= floors[lower] + rise
+          and (floors[lower] > 0 or here[lower] <= here[tier])
       }
     }
 }
