@@ -271,6 +271,22 @@ pub proof fn no_light_gives_nothing(
   if tiers > 0 { no_light_gives_nothing(layers, gains, bulb, led, tiers - 1) }
 }
 
+pub proof fn one_tier_gives_less(
+  layers: [Layer],
+  gains: [Gain],
+  bulb: Int,
+  led: Led,
+  tier: Int,
+  tiers: Int,
+) {
+  require 0 <= tier < tiers <= gains.size
+  claim gains[tier] * painted(layers, tier, bulb, led) <= weighted(layers, gains, bulb, led, tiers)
+
+  if tier < tiers - 1 {
+    one_tier_gives_less(layers, gains, bulb, led, tier, tiers - 1)
+  }
+}
+
 pub proof fn near_gains_give_near(
   layers: [Layer],
   gains: [Gain],

@@ -44,3 +44,19 @@ proof fn tiers_add_up(
       == light_of_listed(show.effects, seconds, ranked[..tiers - 1], bulb, led) + last
   }
 }
+
+// A layer has at least the light of each one of its effects.
+pub proof fn layer_has_effect(
+  show: Show,
+  frame: Size,
+  layer: Layer,
+  at: Size,
+  bulb: Size,
+  led: Led,
+) {
+  require at < show.effects.size, bulb < show.bulbs.size
+  require is_layer(layer, show, frame, show.effects[at].priority)
+
+  spec seconds = F64(frame) / F64(show.timing.fps)
+  claim value_of(layer[bulb], led) >= min(light_from(show.effects[at], seconds, bulb, led), 255)
+}

@@ -11,7 +11,7 @@ import ./effects { light_from }
 import ./layers {
   Gain, Layer, blend, floors_of, full_gain, full_gains_give_all, is_as_asked, is_blend, is_full,
   is_near, is_under, layers_at, priorities, blended, total, near_gains_give_near,
-  no_light_gives_nothing,
+  no_light_gives_nothing, layer_has_effect, one_tier_gives_less,
 }
 import ./power { can_idle, load }
 import ./show { Show, skips_spares }
@@ -113,6 +113,13 @@ pub fn play(show: Show) -> List<Frame> {
         result[frame].gains[supply][tier]
           <= allowance(show, supply, layers_at(show, frame), floors_of(show), tier)
       }
+    }
+  }
+
+  // No gain is ever below its floor.
+  claim if succeeds {
+    every supply in 0..show.supplies.size, tier in 0..priorities(show).size {
+      every frame in 0..result.size { result[frame].gains[supply][tier] >= floors_of(show)[tier] }
     }
   }
 

@@ -41,6 +41,51 @@ pub proof fn spare_bulbs_stay_dark(show: Show, frame: Size, bulb: Size) {
   }
 }
 
+// Rule 11: no effect's level is ever below its floor, on any supply.
+pub proof fn floors_are_kept(show: Show, at: Size, frame: Size, supply: Size, tier: Size) {
+  require at < show.effects.size, frame < show.timing.frames, supply < show.supplies.size
+  claim if play(show) returns frames and priorities(show).get(tier) == show.effects[at].priority {
+    frames[frame].gains[supply][tier] >= 100 * show.effects[at].floor
+  }
+}
+
+// Nobody is left in the dark: whatever else plays, an LED keeps at least the floor's share of what
+// one effect asks of it, rounded down.
+pub proof fn floors_keep_bulbs_lit(show: Show, at: Size, frame: Size, bulb: Size, led: color.Led) {
+  require at < show.effects.size, frame < show.timing.frames, bulb < show.bulbs.size
+  claim if play(show) returns frames
+      and layers_at(show, frame) returns _
+      and priorities(show) returns _ {
+    effect = show.effects[at]
+    asked = min(light_from(effect, F64(frame) / F64(show.timing.fps), bulb, led), 255)
+    color.value_of(frames[frame].colors[bulb], led) >= asked * effect.floor / 100
+  }
+
+  if play(show) returns frames
+      and layers_at(show, frame) returns layers
+      and priorities(show) returns ranked {
+    (effect, supply) = (show.effects[at], show.bulbs[bulb].supply)
+    tier = ranked.find(effect.priority) else 0
+    floors_are_kept(show, at, frame, supply, tier)
+    layer_has_effect(show, frame, layers[tier], at, bulb, led)
+    one_tier_gives_less(layers, frames[frame].gains[supply], bulb, led, tier, layers.size)
+  }
+}
+
+// Once a show is read, only a floor can make `play` refuse it.
+pub proof fn no_floors_always_fit(show: Show, frame: Size) {
+  require can_idle(show), every effect in show.effects { effect.floor == 0 }
+  claim if layers_at(show, frame) returns layers and floors_of(show) returns floors {
+    floors_fit(show, layers, floors)
+  }
+
+  if layers_at(show, frame) returns layers and floors_of(show) returns floors {
+    prove every supply in 0..show.supplies.size { is_safe(show, supply, layers, floors) } by {
+      dark_gains_draw_idle(show, supply, layers, floors)
+    }
+  }
+}
+
 // Rule 4: whenever a priority is dimmed, some frame is the cause of it.
 pub proof fn less_important_give_way_first(show: Show, supply: Size, tier: Size, frame: Size) {
   require supply < show.supplies.size, frame < show.timing.frames
