@@ -59,6 +59,7 @@ pub fn find_ceilings(show: Show, supply: Size, layers: [Layer], floors: [Gain]) 
         or (each < tier and is_forced(show, supply, layers, floors, each, gains[each]))
     }
 
+    // The less important tiers have given all that they can.
     invariant every each in 0..tier {
       gains[each] == floors[each] or not gives_light(show, supply, layers, each)
     }
@@ -110,7 +111,7 @@ fn raise(show: Show, supply: Size, layers: [Layer], edit gains: List<Gain>, tier
 
   var fitting: Gain = gains[tier], too_high: Gain = full_gain
   while too_high - fitting > 1 {
-    invariant gains == (old gains).with_item_at(tier, gains[tier])
+    // The low end of the search always fits.
     invariant is_safe(show, supply, layers, (old gains).with_item_at(tier, fitting))
 
     // The search ends with these two side by side, so no higher gain fits.
