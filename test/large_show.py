@@ -1,6 +1,7 @@
 #!/usr/bin/env python3
 # Plays a large show through the built program, $PROGRAM, and checks the rules from its output
-# alone: the order of the table, each supply's power, and that the picture has the table's colors.
+# alone: the order of the table, each supply's power, that the picture has the table's colors, and
+# that a floor is kept.
 import csv
 import os
 import subprocess
@@ -11,7 +12,7 @@ LIMITS = [20_000, 60_000, 143_000]  # In milliwatts. The last is enough for full
 FULL, IDLE = 230, 7
 
 
-def write_show(limits):
+def write_show(limits, floor):
     lines = ["show length=20 fps=30 ease=0.5", "trunk oak at=-2,0,1 radius=0.3 height=4"]
     lines += [f"supply p{n} watts={limit / 1000}" for n, limit in enumerate(limits)]
     lines += [f"hook h{n} at={n},{2 + n % 3},0" for n in range(STRINGS + 1)]
@@ -22,7 +23,7 @@ def write_show(limits):
         else:
             lines.append(f"string s{n} hooks=h{n},h{n + 1} sag=0.5 {bulbs}")
     lines += [
-        "glow base brightness=30",
+        f"glow base brightness=30 {floor}",
         "twinkle stars color=ice,white priority=1",
         "chase run color=red,green start=2 end=14 fade=1 priority=2",
         "sweep wave color=white start=10 width=8 priority=3",
@@ -37,9 +38,9 @@ def run(command):
     return subprocess.run(arguments, check=True, capture_output=True, text=True).stdout
 
 
-def play(limits):
+def play(limits, floor=""):
     """Returns the colors by frame and bulb, having checked that the rows are in that order."""
-    write_show(limits)
+    write_show(limits, floor)
     rows = csv.reader(run("table").splitlines()[1:])
     frames = [[] for _ in range(FRAMES)]
     for frame, colors in enumerate(frames):
@@ -74,3 +75,10 @@ for bulb, circle in enumerate(circles):
     assert circle[0].get("values").split(";") == ["#" + colors[bulb].hex() for colors in dimmed]
 
 assert run("power").count("nothing is dimmed") == 1
+
+# The base's red is 77, and 40% of that is 30. Without a floor, some bulbs get less.
+floored = play(LIMITS, "floor=40")
+assert min(color[0] for colors in dimmed for color in colors) < 30
+assert min(color[0] for colors in floored for color in colors) == 30
+assert not any(is_over(colors, supply) for colors in floored for supply in range(3))
+assert all(on_supply(a, 2) == on_supply(b, 2) for a, b in zip(undimmed, floored))
