@@ -24,7 +24,7 @@ output can't be saved.
     string eaves hooks=left,right sag=0.5 supply=plug bulbs=40 watts=0.2
     spiral wrap  trunk=oak turns=6        supply=plug bulbs=60 watts=0.2
 
-    glow  candle brightness=25  # The lowest priority gives way first.
+    glow  candle brightness=25 floor=30  # The lowest priority gives way first, down to its floor.
     chase candy  color=red,green priority=1
     sweep flash  color=white start=4 end=7 priority=2
 
@@ -57,9 +57,9 @@ order** is the order of the lines that have bulbs, strands included, each from i
 | `sweep NAME` | Moves a band through space | [`toward=1,0,0`] [`width=2`] [`period=3`] for each pass |
 
 Every effect also takes [`on=`everything] [`color=warm`] [`brightness=100`] [`start=0`]
-[`end=`the show's] [`fade=0`] and [`priority=0`]. `on` and `color` can be lists. A color is `#rrggbb`
-or warm, white, ice, red, orange, gold, green, teal, blue, purple or pink. Where effects overlap,
-their light adds up, to at most 255 in each channel.
+[`end=`the show's] [`fade=0`] [`priority=0`] and [`floor=0`]: see How it dims. `on` and `color` can
+be lists. A color is `#rrggbb` or warm, white, ice, red, orange, gold, green, teal, blue, purple or
+pink. Where effects overlap, their light adds up, to at most 255 in each channel.
 
 ## Strands
 A strand is lights as you buy them, with bulbs a fixed distance apart.
@@ -89,10 +89,20 @@ route's start, and keeps growing past its end. The picture has no wire past the 
 
 ## How it dims
 For each supply and frame, it finds how far the lowest priority has to come down, and touches the
-next one only if switching that off isn't enough. It then ramps down ahead of each such frame and
+next one only if that one's floor isn't low enough. It then ramps down ahead of each such frame and
 back up after it. A frame asks nothing of a priority that gives the supply's bulbs no light in it,
 whether its effects are over, not begun, on other supplies or just dark. Effects of equal priority
 dim together. The picture charts the result.
+
+An effect's `floor` is the lowest level that it's dimmed to, as a whole percentage from 0 to 100 of
+the light that it gives at that moment, after `brightness` and `fade`. So a floor adds no light, and
+`floor=100` is never dimmed. Effects of equal priority all get the highest floor among them, on every
+supply and all through the show. A ramp down to a floor is as steep as any other, and so is shorter.
+
+If a frame is over its limit even with every effect at its floor, `svg`, `table` and `power` refuse
+the show, exit with 1, and say how much the floors need:
+
+    lights: line 2: the bulbs on plug draw 0.19 W at 1.00 s, even with every effect down to its floor. Lower a floor, or use a larger supply
 
 ## What's proved, and what's tested
 **Proved,** for any show that's read and played to its end. The numbers are the rules in NOTES.md.
@@ -102,13 +112,15 @@ dim together. The picture charts the result.
   end. A bulb's color is the sum of the priorities' light, each at its dimming level on that bulb's
   supply.
 - (2) No supply exceeds its limit on any frame, by the model of power in NOTES.md. A show is refused
-  if a supply can't feed its bulbs when they're dark, and in any other, dimming always finds a fit.
+  if a supply can't feed its bulbs when they're dark, or in some frame with every effect at its floor.
+  In any other, dimming always finds a fit. So it does in any show that's read and has no floors.
 - (3) Bulbs on a supply that stays within its limit throughout get exactly the colors that the
   effects add up to.
 - (4) A priority is dimmed no further than some frame calls for. It lights that frame, and if it
   ramped there at full speed from one level brighter, the frame would be over, even with all less
-  important priorities off (and the more important at full). The less important ones that light that
-  frame are dark in it, and are dimmed at least as much along the ramp.
+  important priorities at their floors (and the more important at full). The less important ones that
+  light that frame are at their floors in it, and rise no faster than the ramp. Those with no floor
+  are dimmed at least as much as it is along the ramp.
 - (5) From one frame to the next, a priority's dimming level moves by at most one frame's share of
   `ease` (rounded up to 0.01%), even where the show loops. That moves a channel by no more than the
   same share of its priorities' light, rounded up. An effect's own changes can still be sudden.
@@ -123,13 +135,16 @@ dim together. The picture charts the result.
   is spare. With `set`, it has whole sets, one more bulb wouldn't fit, and the last set is needed.
 - (10) A spare bulb is black in every frame. It has the same supply and idle power as the rest of its
   strand, and the limit in (2) counts it.
+- (11) A priority's floor is the highest among its effects, and its dimming level is never below
+  that, on any supply or frame. So each channel of a bulb keeps at least the floor's share of what
+  any one effect asks of it, rounded down.
 - The level that `power` works out for an effect on a supply is the lowest that it has in any frame
   in which it lights that supply's bulbs.
 
 **Where the proofs stop, and tests take over:**
 - Reading each line's words and numbers, such as a string's supply and watts, a strand's stretches and
-  pitch, an effect's bulbs and priority, and how many frames `length` and `ease` come to. Which
-  shows are refused as mistakes is only tested too.
+  pitch, an effect's bulbs, priority and floor, and how many frames `length` and `ease` come to. Which
+  shows are refused as mistakes is only tested too, and so is the message for floors that don't fit.
 - The color that a glow, chase, twinkle or sweep gives one bulb at one moment.
 - The wire's shape: its length, and the point that's a given distance along it. Tests check that it
   meets its hooks, has the sag or length that was asked for, and hangs in balance.
@@ -138,9 +153,10 @@ dim together. The picture charts the result.
 - Where the picture draws each bulb, how it's timed, and the scenery. The chart, the rest of `power`,
   and `bulbs` are only tested too, and so is printing or saving the output.
 
-A script also checks the order, the limits and the colors from the output alone, on 1,800 bulbs, and
-one does so for a strand of a million. Another has Chromium, if it's installed, draw a first frame,
-and checks that no bulb looks darker than the table says. No test watches the animation.
+Generated shows with floors are compared with a slow model. A script also checks the order, the
+limits, the colors and a floor from the output alone, on 1,800 bulbs, and one checks a strand of a
+million. Another has Chromium, if it's installed, draw a first frame, and checks that no bulb looks
+darker than the table says. No test watches the animation.
 
 **Checked at run time:** indexes and arithmetic that the compiler couldn't prove safe, and that an
 effect's level is from 0 to 1. A failure stops the program. Tests with extreme and damaged shows
