@@ -89,8 +89,8 @@ route's start, and keeps growing past its end. The picture has no wire past the 
 
 ## How it dims
 For each supply and frame, it finds how far the lowest priority has to come down, and touches the
-next one only if that one's floor isn't low enough. It then ramps down ahead of each such frame and
-back up after it. A frame asks nothing of a priority that gives the supply's bulbs no light in it,
+next one only if coming down to its floor isn't enough. It then ramps down ahead of each such frame
+and back up after it. A frame asks nothing of a priority that gives the supply's bulbs no light in it,
 whether its effects are over, not begun, on other supplies or just dark. Effects of equal priority
 dim together. The picture charts the result.
 
