@@ -109,27 +109,28 @@ the show, exit with 1, and say how much the floors need:
 - (1) Every bulb has exactly one whole-number color in every frame. The bulbs go in the order of
   the lines that have them, and the table has a row for each in that order, frame by frame.
 - Each effect's light is counted once, at its own priority, from its start until just before its
-  end. A bulb's color is the sum of the priorities' light, each at its dimming level on that bulb's
-  supply.
-- (2) No supply exceeds its limit on any frame, by the model of power in NOTES.md. A show is refused
-  if a supply can't feed its bulbs when they're dark, or in some frame with every effect at its floor.
-  In any other, dimming always finds a fit. So it does in any show that's read and has no floors.
+  end. Each priority's light is added up, to at most 255, and then dimmed to its level on that bulb's
+  supply. A bulb's color is the sum of those, rounded down, and again at most 255.
+- (2) No supply exceeds its limit on any frame. That's by the model of power in NOTES.md, which
+  leaves out losses in the wire. A show is refused if a supply can't feed its bulbs when they're dark,
+  or can't feed some frame with every priority at its floor. Dimming finds a fit for every other show.
 - (3) Bulbs on a supply that stays within its limit throughout get exactly the colors that the
   effects add up to.
-- (4) A priority is dimmed no further than some frame calls for. It lights that frame, and if it
-  ramped there at full speed from one level brighter, the frame would be over, even with all less
-  important priorities at their floors (and the more important at full). The less important ones that
-  light that frame are at their floors in it, and rise no faster than the ramp. Those with no floor
-  are dimmed at least as much as it is along the ramp.
+- (4) A priority is dimmed only for an overloaded frame that it lights. The less important ones that
+  light that frame are at their floors in it.
+  - It's dimmed no further than that frame, and the ramp to or from it, call for. That's worked out
+    with the more important ones at full, so some power can go unused while they're easing.
+  - On the ramp, those less important ones may be above their floors, by no more than the ramp allows.
+    Any whose floor is 0 is dimmed at least as much as the more important one.
 - (5) From one frame to the next, a priority's dimming level moves by at most one frame's share of
-  `ease` (rounded up to 0.01%), even where the show loops. That moves a channel by no more than the
-  same share of its priorities' light, rounded up. An effect's own changes can still be sudden.
-- (6) A string's own bulbs are at even distances along its wire, from one end to the other, to a
-  trillionth of its length. That's for any wire from a micron to 1e30 m long.
+  `ease` (rounded up to 0.01%), even where the show loops. So dimming moves a channel by at most that
+  share of its priorities' light, rounded up. An effect's own changes can still be sudden.
+- (6) A string's or a spiral's own bulbs are at even distances along its wire, from one end to the
+  other, to a trillionth of its length. That's for any wire from a micron to 1e30 m long.
 - (7) The table's rows, and the colors listed for each bulb in the picture, are the colors that were
-  played. The picture then adds a glow, which makes them look brighter.
-- (8) A priority's dimming level on a supply is below full only within `ease` of a frame that's over
-  that supply's limit, and in which the priority lights that supply's bulbs.
+  played. How they look isn't proved: the picture's glow brightens them, and a trunk hides them.
+- (8) A priority is dimmed on a supply only within `ease` of a frame in which it lights that supply's
+  bulbs and the supply is overloaded. The show loops, so its end counts as next to its start.
 - (9) A strand's first bulb is `lead` along its route, and each of the others is one `pitch` further,
   to a millionth of it. Each belongs to the first stretch within a micron of that distance, or else
   is spare. With `set`, it has whole sets, one more bulb wouldn't fit, and the last set is needed.
@@ -137,7 +138,7 @@ the show, exit with 1, and say how much the floors need:
   strand, and the limit in (2) counts it.
 - (11) A priority's floor is the highest among its effects, and its dimming level is never below
   that, on any supply or frame. So each channel of a bulb keeps at least the floor's share of what
-  any one effect asks of it, rounded down.
+  any one effect asks of it, rounded down. Faint light can still go black: 5% of 13 is 0.
 - The level that `power` works out for an effect on a supply is the lowest that it has in any frame
   in which it lights that supply's bulbs.
 
