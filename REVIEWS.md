@@ -36,3 +36,38 @@ The program does all of these on purpose, and NOTES.md says so, but each could h
 4. **Floors that don't fit leave nothing to preview.** One frame over, at 599 s of a ten-minute show,
    makes `power` refuse it, and `svg` and `table` do the same. The message does give the moment and the
    watts. This is the open question in NOTES.md.
+
+## 2027-01-09, of 0caff2e (what the review above left out)
+**No bug found.**
+
+### What I tried
+- 4,000 generated layouts of taut strings, spirals and strands, in shuffled lines, against my own
+  model. It took the curves of a comet and a sweep from the code, since no page gives them. Every
+  bulb's place, the hung, spare and missing counts, and 3.2 million undimmed colors of glows, chases
+  and sweeps agreed. Twinkles keep their density, share out their colors and repeat by seed.
+- The chart and the report's watts, against the table, on 300 shows with up to four supplies.
+- 300 variants of the example without floors, against the build from before floors (0d523ac). All
+  four commands gave the same bytes and exit codes.
+- 30 ways to write watts and meters, such as `0,5` and `30cm`, names that could break XML, UTF-16,
+  and 16 odd command lines. No number was misread.
+- A save that's killed midway or hits a file size limit keeps the old output. A kill leaves a hidden
+  file, which the next save removes. Two saves at once don't mix, and a hard link to the show is refused.
+- `svg` and `table` on ten minutes of 3,600 bulbs, at most 13 s each, and five new scenes in Chromium.
+
+### For the owner to decide
+1. **An effect that starts just as the show ends is dropped without a word.** Shorten the example to
+   `length=12`. `finale` has `start=12`, so it never plays, but `power` exits with 0 and says
+   `finale isn't dimmed.` A start a millisecond past the end is refused, and so is a start at the end
+   with no `end=`. NOTES.md can be read either way. Should this be refused too?
+2. **The chart can hide a brief overload.** With `length=600 fps=30 ease=0`, put 100 bulbs of 0.3 W
+   on a 10 W supply, with `glow base brightness=20` and
+   `glow flash color=white start=300 end=300.03 priority=1`. `power` reports 30 W, and `base` goes
+   dark, but the chart looks flat and within its limit, since that frame is 0.05 pixels wide.
+   Should an overload always be at least a pixel wide?
+3. **Memory can be far above README.md's 3 bytes for each bulb in each frame.** Its ten minutes of
+   3,600 bulbs take 200 MB on 4 supplies with 4 priorities, but 1 GB on 36 with 60. And no show is
+   refused for its size: one bulb with `length=1000000 fps=1000` had taken 3 GB when I stopped it,
+   after 4 s. Should there be a limit?
+4. **Three flaws in the picture's looks.** A tree behind the house is drawn in front of it. A supply's
+   name loses its start in the chart, past about 25 letters. And a string that runs from `0,2.5,-6` to
+   `0,2.5,6` and round a patio has almost no ground under it.
