@@ -212,6 +212,26 @@ test "a show on standard input isn't overwritten by its own output" with scenari
   })
 }
 
+const overwrites_a_show = "lights: --out would overwrite a show\n"
+
+test "a show that's changed on its way through a pipe isn't overwritten" with scenarios {
+  with_porch(() => {
+    expect run_command("power - -o porch", input: porch.replace("1.065", "2"))
+      == CommandResult { exit_code: 2, stderr: overwrites_a_show }
+    expect read_file("porch") == porch
+  })
+}
+
+test "another show isn't overwritten, even if it isn't finished" with scenarios {
+  draft = "\u{feff}# Next year, not finished.\n\n  hook a at=0,2,0\nstring eaves hooks=a,b bulbs=\n"
+  with_porch(() => {
+    write_file("draft.txt", draft)
+    expect run_command("svg porch -o draft.txt")
+      == CommandResult { exit_code: 2, stderr: overwrites_a_show }
+    expect read_file("draft.txt") == draft
+  })
+}
+
 test "a copy of a show that's read by name can be replaced" with scenarios {
   with_porch(() => {
     write_file("spare", porch)
