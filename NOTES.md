@@ -23,6 +23,7 @@
    doubled.
 10. A spare bulb is always dark, and its idle power counts against its supply's limit.
 11. An effect isn't dimmed below its floor.
+12. `-o` never replaces a file that begins as a show does.
 
 ## Other rules
 - A color is red, green and blue, each a whole number from 0 to 255.
@@ -78,5 +79,7 @@
   most 1,000 W. `fps` is at most 1,000. Watts, `ease` and the show's length have at most three
   decimal places. Sizes and periods are at least 0.001.
 - An unknown setting is a mistake.
-- `--out` may not be the show's own file. For a show from standard input or a pipe, that's any file
-  with the same bytes, so one that's changed on its way through the pipe isn't protected.
+- `--out` may not be the show's own file, however that begins. For a show from standard input or a
+  pipe, that's any file with the same bytes.
+- Rule 12 covers a file in UTF-16 that has a byte order mark. The file is looked at once, before the
+  show is played. One that can't be read isn't replaced either, and the exit code is 3.

@@ -14,6 +14,10 @@ Each command prints unless you give `-o`, and reads standard input if the show i
 with 1 for a mistake in the show, 2 for a wrong command line or an unreadable show, and 3 if the
 output can't be saved.
 
+`-o` won't overwrite a show, even one with a mistake, and exits with 2. A show is any ordinary file
+whose first word, past any byte order mark, blank lines and comments, is one that a show's line can
+start with. Other files, such as earlier output, are replaced.
+
 ## A show file
 
     show length=8 fps=20

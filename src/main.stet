@@ -6,6 +6,7 @@ import cli
 import io
 import system
 import ./ceilings { FloorsTooHigh }
+import ./existing { begins_as_show }
 import ./picture
 import ./playback { play }
 import ./power { can_idle }
@@ -33,6 +34,13 @@ Output is cli.Cli { out as "-o --out FILE" }
 
 data Failure { exit_code: u8, message: Text }
 
+// Rule 12: nothing is saved over a file unless that was found not to be a show.
+claim before io.save_or_print(out, _) {
+  if out is some(path) { begins_as_show(path) returned false }
+}
+
+claim never uses files except [files.read, io.save_or_print]
+
 fn load(file: cli.FileOrDash, output: Output) -> Show {
   claim if succeeds {
     can_idle(result) and is_wired(result.strings, result.bulbs.size)
@@ -42,9 +50,7 @@ fn load(file: cli.FileOrDash, output: Output) -> Show {
     fail Failure { exit_code: 2, message: "{e}" }
   }
 
-  if output.out is some(out) and is_source(out.path(), file, bytes) {
-    fail Failure { exit_code: 2, message: "--out would overwrite the show" }
-  }
+  if output.out is some(out) { refuse_to_overwrite(out.path(), file, bytes) }
 
   text = bytes.utf8() else fail Failure { exit_code: 1, message: "the show isn't UTF-8 text" }
   reader.read_show(text) catch Mistake(mistake) { fail failure_for(mistake) }
@@ -53,6 +59,16 @@ fn load(file: cli.FileOrDash, output: Output) -> Show {
 fn failure_for(mistake: Mistake) -> Failure {
   place = if mistake.line is some(line) { "line {line}: " } else { "" }
   Failure { exit_code: 1, message: "{place}{mistake.message}" }
+}
+
+fn refuse_to_overwrite(out: Path, input: cli.FileOrDash, bytes: [u8]) {
+  if is_source(out, input, bytes) {
+    fail Failure { exit_code: 2, message: "--out would overwrite the show" }
+  }
+
+  if begins_as_show(out) {
+    fail Failure { exit_code: 2, message: "--out would overwrite a show" }
+  }
 }
 
 // Whether `out` is where these bytes were read from. Standard input or a pipe doesn't say which

@@ -322,11 +322,22 @@ test "earlier output is replaced, and so is a file with no words" with scenarios
   })
 }
 
-test "a copy of a show that's read by name can be replaced" with scenarios {
+test "a copy of the show isn't overwritten" with scenarios {
   with_porch(() => {
     write_file("spare", porch)
-    expect run_command("bulbs porch -o spare") == CommandResult {}
-    expect read_file("spare") == positions
+    expect run_command("bulbs porch -o spare")
+      == CommandResult { exit_code: 2, stderr: overwrites_a_show }
+    expect read_file("spare") == porch
+  })
+}
+
+test "the file that's being read isn't overwritten, however it begins" with scenarios {
+  text = "shwo length=1\n{porch}"
+  with_porch(() => {
+    write_file("typo", text)
+    expect run_command("bulbs {each("typo", "-")} -o typo", input: text)
+      == CommandResult { exit_code: 2, stderr: "lights: --out would overwrite the show\n" }
+    expect read_file("typo") == text
   })
 }
 

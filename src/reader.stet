@@ -140,6 +140,9 @@ fn Reader.add(edit self, kind: Kind, statement: Statement) {
   }
 }
 
+// Whether a line can start with this word.
+pub fn is_kind(word: Str) -> Bool { Kind.from_name(word) is not none }
+
 fn kind_of(statement: Statement) -> Kind {
   claim if succeeds { result.name == statement.kind }
 

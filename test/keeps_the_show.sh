@@ -1,6 +1,6 @@
 #!/usr/bin/env bash
 # However the show reaches the built program, $PROGRAM, and whatever name --out has for it, the show
-# survives. Any other file is replaced, even one of the same size.
+# survives, and so does another show. Any other file is replaced, even one of the same size.
 set -u
 
 cat > original <<'END'
@@ -9,6 +9,7 @@ hook left at=0,2,0
 hook right at=4,2,0
 string eaves hooks=left,right supply=plug bulbs=3 watts=0.765
 END
+tr 3 4 < original > second
 
 routes=(
   'lights show'
@@ -27,13 +28,15 @@ status=0
 for command in svg table power bulbs; do
   "$PROGRAM" "$command" original > expected
   for route in "${routes[@]}"; do
-    for out in show ./show link hard other new; do
+    for out in show ./show link hard another other new; do
       rm -f show link hard new
-      cp original show && ln -s show link && ln show hard && tr 3 4 < show > other
+      cp original show && ln -s show link && ln show hard
+      cp second another && tr s S < show > other
       eval "$route"
       code=$?
       case $out in
         other | new) [ $code = 0 ] && cmp -s expected $out ;;
+        another) [ $code = 2 ] && cmp -s second $out ;;
         *) [ $code = 2 ] && cmp -s original $out ;;
       esac && cmp -s original show && continue
       echo "$command, by $route, to $out: exit code $code. $(cat err)"

@@ -37,5 +37,12 @@ expect_exit 3 "$PROGRAM" bulbs porch.show --out loop
 expect_exit 3 "$PROGRAM" bulbs - --out loop < porch.show
 expect_exit 2 "$PROGRAM" bulbs loop --out bulbs.csv
 
+# A named pipe isn't read to see whether it's a show.
+mkfifo pipe
+timeout 20 cat pipe > piped &
+expect_exit 0 timeout 20 "$PROGRAM" bulbs porch.show --out pipe
+wait
+cmp piped bulbs.csv
+
 expect_exit 0 "$PROGRAM" --help
 expect_text out usage
