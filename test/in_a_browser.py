@@ -2,17 +2,10 @@
 # Has Chromium draw the pictures of the built program, $PROGRAM. Each bulb that isn't behind a trunk
 # has to shine with at least its color in the table, since the glow around it only adds light.
 import csv
-import json
-import os
 import random
-import re
-import shutil
-import subprocess
-import sys
-import urllib.parse
 import xml.etree.ElementTree as xml
 
-BROWSER = shutil.which("chromium") or shutil.which("chromium-browser")
+from browser import draw, run
 
 SHARED_HOOKS = """
 show length=1 fps=1
@@ -22,17 +15,6 @@ hook right at=4,2,0
 string lit hooks=left,right sag=0.3 supply=plug bulbs=20 watts=1
 string dark hooks=left,right sag=0.3 supply=plug bulbs=20 watts=1
 glow base on=lit color=red
-"""
-
-# Replaces the page with the color at each of the spots, picture by picture.
-READ_PIXELS = """
-onload = () => {
-  document.body.textContent = JSON.stringify([...document.images].map((image, at) => {
-    const canvas = new OffscreenCanvas(image.width, image.height).getContext("2d");
-    canvas.drawImage(image, 0, 0, image.width, image.height);
-    return spots[at].map(([x, y]) => [...canvas.getImageData(x, y, 1, 1).data].slice(0, 3));
-  }));
-};
 """
 
 
@@ -53,44 +35,21 @@ def crowded_show(seed):
     return "\n".join(lines)
 
 
-def run(command, show):
-    arguments = [os.environ["PROGRAM"], command, "-"]
-    return subprocess.run(arguments, input=show, check=True, capture_output=True, text=True).stdout
+def bulbs(picture):
+    return list(xml.fromstring(picture).iter("{http://www.w3.org/2000/svg}circle"))
 
 
-def draw(pictures):
-    """Returns the color that's seen at the middle of each bulb, in each picture's first frame."""
-    page, spots = "", []
-    for picture in pictures:
-        root = xml.fromstring(picture)
-        _, _, width, height = root.get("viewBox").split()
-        source = "data:image/svg+xml," + urllib.parse.quote(picture)
-        page += f'<img width="{width}" height="{height}" src="{source}">'
-        spots.append([[int(float(each.get(key))) for key in ("cx", "cy")] for each in bulbs(root)])
-    with open("page.html", "w") as file:
-        file.write(f"{page}<script>const spots = {json.dumps(spots)};{READ_PIXELS}</script>")
+def middles(picture):
+    return [[int(float(each.get(key))) for key in ("cx", "cy")] + [1, 1] for each in bulbs(picture)]
 
-    flags = "--headless --no-sandbox --disable-gpu --disable-background-networking --dump-dom"
-    arguments = [BROWSER, *flags.split(), "--user-data-dir=profile", os.path.abspath("page.html")]
-    dom = subprocess.run(arguments, check=True, capture_output=True, text=True, timeout=150).stdout
-    return json.loads(re.search("<body>(.*)</body>", dom)[1])
-
-
-def bulbs(root):
-    return list(root.iter("{http://www.w3.org/2000/svg}circle"))
-
-
-if not BROWSER:
-    with open(os.environ["SKIP_FILE"], "w") as file:
-        file.write("Chromium isn't installed")
-    sys.exit()
 
 shows = [SHARED_HOOKS] + [crowded_show(seed) for seed in range(12)]
 pictures = [run("svg", show) for show in shows]
+drawn = draw(pictures, [middles(picture) for picture in pictures])
 faults = []
-for number, (show, picture, pixels) in enumerate(zip(shows, pictures, draw(pictures), strict=True)):
+for number, (show, picture, pixels) in enumerate(zip(shows, pictures, drawn, strict=True)):
     rows = [row for row in csv.reader(run("table", show).splitlines()) if row[0] == "0"]
-    for row, circle, seen in zip(rows, bulbs(xml.fromstring(picture)), pixels, strict=True):
+    for row, circle, [seen] in zip(rows, bulbs(picture), pixels, strict=True):
         color = [int(value) for value in row[4:]]
         if circle.get("opacity") is None and any(got < asked for got, asked in zip(seen, color)):
             faults.append(f"show {number}: bulb {row[2]} is {color}, but is seen as {seen}")
