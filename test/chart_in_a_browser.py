@@ -1,5 +1,7 @@
 #!/usr/bin/env python3
-# Has Chromium draw the charts of the built program, $PROGRAM, and looks for their overloads.
+# Has Chromium draw the charts of the built program, $PROGRAM. Every overloaded frame has to show in
+# red above its supply's limit line, at its moment. Nothing else may.
+import random
 import xml.etree.ElementTree as xml
 
 from browser import draw, run
@@ -16,6 +18,27 @@ string eaves hooks=left,right supply=plug bulbs=100 watts=0.3
 glow base brightness=20
 glow flash color=white start=300 end=300.03 priority=1
 """
+
+
+def flashing_show(seed):
+    """Returns a case with one bulb on each of three supplies. A step of a channel costs a milliwatt."""
+    rng = random.Random(seed)
+    frames = rng.choice([1, 2, 7, 320, 485, 486, 969, 970, 971, 2000, 18_000, 50_001])
+    lines = [f"show length={frames} fps=1 ease={rng.choice([0, 9])}", "hook a at=0,2,0"]
+    lines += [f"hook b at=4,{rng.uniform(1, 3)},0", "glow base color=#0000c8"]
+    overloads = []
+    for n in range(3):
+        limit = rng.choice([0, 200, 201, 333, 454, 455])
+        lines.append(f"supply p{n} watts={limit / 1000}")
+        lines.append(f"string s{n} hooks=a,b supply=p{n} bulbs=1 watts=0.765")
+        red = [0] * frames
+        for flash in range(rng.randrange(4)):
+            start = rng.choice([0, frames - 1, rng.randrange(frames), rng.randrange(frames)])
+            end, level = start + rng.choice([1, 1, 1, 2, 40]), rng.choice([1, 2, 134, 255])
+            lines.append(f"glow f{n}-{flash} on=s{n} color=#{level:02x}0000 start={start} end={end}")
+            red[start:end] = [min(each + level, 255) for each in red[start:end]]
+        overloads.append({frame for frame in range(frames) if 200 + red[frame] > limit})
+    return "\n".join(lines), frames, overloads
 
 
 def strips_of(picture):
@@ -37,9 +60,18 @@ def check_strip(pixels, line, frames, overloaded):
         if not squares & {moment - 1, moment}:
             yield f"frame {frame} has no red square of two pixels above the limit"
 
+    # Gold has a third more red than green, and the background has less.
+    tinted = {(at % WIDTH, at // WIDTH) for at, color in enumerate(pixels) if color[0] > 1.4 * color[1]}
+    if tinted and not overloaded:
+        yield "it's never over, but has some red"
+    for x in {x for x, y in tinted if y + 1 <= line}:
+        first, last = ((x - LEFT + offset) * frames // PLOT_WIDTH for offset in (-2, 3))
+        if overloaded.isdisjoint(range(first, last + 1)):
+            yield f"there's red above the limit at x={x}, where it isn't over"
+
 
 # Each case has a show, its number of frames, and the overloaded frames of each supply.
-cases = [(BRIEF_FLASH, 18_000, [{9000}])]
+cases = [(BRIEF_FLASH, 18_000, [{9000}])] + [flashing_show(seed) for seed in range(16)]
 pictures = [run("svg", show) for show, _, _ in cases]
 areas, lines = zip(*map(strips_of, pictures))
 faults = []
