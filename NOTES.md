@@ -24,6 +24,7 @@
 10. A spare bulb is always dark, and its idle power counts against its supply's limit.
 11. An effect isn't dimmed below its floor.
 12. `-o` never replaces a file that begins as a show does.
+13. Every overload can be seen in the chart.
 
 ## Other rules
 - A color is red, green and blue, each a whole number from 0 to 255.
@@ -71,6 +72,8 @@
 - Wires pass through the ground and the house. The report gives the height of each string's lowest bulb.
 - In the picture, only trunks hide bulbs. Where bulbs overlap, each channel shows the brightest of
   them. A viewer that can't animate shows the brightest frame.
+- In the chart, an overload's red is rounded out to whole pixels, so a slight one can rise just above
+  its strip. It's drawn over the playhead. The legend keeps its red square, even if nothing is over.
 - The picture's glow is added on top of rule 7's colors, so the middle of a white bulb looks fully
   white from about 40% up, or from 25% on a dense string.
 - A name starts with a letter, and has only letters, digits, - and _. Anything printable outside

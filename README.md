@@ -96,7 +96,10 @@ For each supply and frame, it finds how far the lowest priority has to come down
 next one only if coming down to its floor isn't enough. It then ramps down ahead of each such frame
 and back up after it. A frame asks nothing of a priority that gives the supply's bulbs no light in it,
 whether its effects are over, not begun, on other supplies or just dark. Effects of equal priority
-dim together. The picture charts the result.
+dim together.
+
+The picture charts the result. Every overloaded frame shows in red above its supply's limit line, at
+least two pixels wide and two high when the picture is 1,200 wide. A supply that's never over has no red.
 
 An effect's `floor` is the lowest level that it's dimmed to, as a whole percentage from 0 to 100 of
 the light that it gives at that moment, after `brightness` and `fade`. So a floor adds no light, and

@@ -1,22 +1,23 @@
 // The strips below the scene, which chart each supply's power as the show plays.
 import markup
 import ./meter { Readings, peak_frame }
-import ./playback { Frame }
 import ./power { watts_text }
 import ./show { Show, Supply }
 import ./view
 
 const left = 200.0
-const plot_width = view.width - left - 30
+const columns = 970  // A plot's width, in whole pixels.
+const plot_width = F64(columns)
 const plot_height = 54.0
 const strip_height = 72.0
 const footer_height = 46.0
+const red = "#8f3040"
 
 pub fn height(show: Show) -> F64 { F64(show.supplies.size) * strip_height + footer_height }
 
-pub fn draw(show: Show, frames: [Frame], top: F64) -> Html {
+pub fn draw(show: Show, supplies: [Readings], top: F64) -> Html {
   var strips = List<Html>()
-  for index, readings in meter.measure(show, frames) {
+  for index, readings in supplies {
     strips.push(draw_strip(show.supplies[index], readings, F64(index) * strip_height))
   }
 
@@ -28,7 +29,7 @@ pub fn draw(show: Show, frames: [Frame], top: F64) -> Html {
     {strips}
     <text x="{left}" y="{bottom + 24}">0 s</text>
     <text x="{left + plot_width}" y="{bottom + 24}" text-anchor="end">{seconds} s</text>
-    <text x="{left + plot_width / 2}" y="{bottom + 24}" text-anchor="middle" xml:space="preserve"><tspan fill="#d9a441">■</tspan> power drawn      <tspan fill="#8f3040">■</tspan> dimmed away      <tspan fill="#e6ebf5">- - -</tspan> limit</text>
+    <text x="{left + plot_width / 2}" y="{bottom + 24}" text-anchor="middle" xml:space="preserve"><tspan fill="#d9a441">■</tspan> power drawn      <tspan fill="{red}">■</tspan> dimmed away      <tspan fill="#e6ebf5">- - -</tspan> limit</text>
     </g>
 
     """
@@ -46,19 +47,90 @@ pub fn playhead(show: Show, top: F64) -> Text {
 
 fn draw_strip(supply: Supply, readings: Readings, top: F64) -> Html {
   budget = power.budget(supply)
-  peak = readings.asked[peak_frame(readings.asked)]
-  scale = plot_height / F64(max(max(peak, budget), 1))
+  scale = scale_for(readings, budget)
+
+  // Red that's exactly under the gold would still show at its edges.
+  dimmed_away: Html = if readings.asked == readings.drawn {
+    ""
+  } else {
+    "<path d=\"{area(readings.asked, scale)}\" fill=\"{red}\"/>"
+  }
+
   """
     <g transform="translate({left},{top + strip_height})">
     <text x="-16" y="-32" text-anchor="end" font-size="15" fill="#e6ebf5">{supply.name}</text>
     <text x="-16" y="-12" text-anchor="end">limit {watts_text(budget)}</text>
     <rect y="{-plot_height}" width="{plot_width}" height="{plot_height}" fill="#111626"/>
-    <path d="{area(readings.asked, scale)}" fill="#8f3040"/>
+    {dimmed_away}
     <path d="{area(readings.drawn, scale)}" fill="#d9a441"/>
     <path d="M0,{height_of(budget, scale)}H{plot_width}" stroke="#e6ebf5" stroke-dasharray="5 4"/>
     </g>
 
     """
+}
+
+fn scale_for(readings: Readings, budget: Int) -> F64 {
+  peak = readings.asked[peak_frame(readings.asked)]
+  plot_height / F64(max(max(peak, budget), 1))
+}
+
+// To scale, an overload can be too brief or too slight to see. So each is also drawn in whole
+// pixels, at least two each way. This goes over the playhead, which could hide one.
+pub fn draw_overloads(show: Show, supplies: [Readings], top: F64) -> Html {
+  var paths = List<Html>()
+  for index, readings in supplies {
+    budget = power.budget(show.supplies[index])
+    scale = scale_for(readings, budget)
+    bottom = (height_of(budget, scale) - 0.5).floor()  // The limit line is a pixel thick.
+    boxes = marks_for(readings.asked, budget).map(mark => {
+      peak = min(height_of(mark.asked, scale).floor(), bottom - 2)
+      "M{mark.left},{bottom}V{peak}H{mark.right}V{bottom}Z"
+    })
+
+    if boxes.is_empty() { continue }
+    place = "translate({left},{top + F64(index + 1) * strip_height})"
+    paths.push("<path transform=\"{place}\" d=\"{boxes.join("")}\" fill=\"{red}\"/>\n")
+  }
+
+  "{paths}"
+}
+
+// The columns of pixels that some overloaded frames are in, and the most that those ask for.
+data Mark { left: Int, right: Int, asked: Int }
+
+// Frames that begin in the same column share a mark.
+fn marks_for(asked_by_frame: [Int], budget: Int) -> List<Mark> {
+  // Rule 13: every overloaded frame has a mark, and each mark is two pixels wide or more.
+  claim every frame, asked in asked_by_frame {
+    if asked > budget {
+      any mark in result {
+        covers(mark, frame, asked_by_frame.size) and mark.asked >= asked
+      }
+    }
+  }
+
+  claim every mark in result { 0 <= mark.left and mark.left + 2 <= mark.right <= columns }
+  claim if every asked in asked_by_frame { asked <= budget } { result.is_empty() }
+
+  var marks = List<Mark>()
+  for frame, asked in asked_by_frame {
+    if asked <= budget { continue }
+    start = min(frame * columns / asked_by_frame.size, columns - 2)
+    end = max(((frame + 1) * columns).ceil_div(asked_by_frame.size), start + 2)
+    if edit marks.last() is some(last) and last.left == start {
+      last.right = max(last.right, end)
+      last.asked = max(last.asked, asked)
+    } else {
+      marks.push(Mark { left: start, right: end, asked })
+    }
+  }
+
+  marks
+}
+
+// For claims: whether a mark spans the whole of a frame's time.
+spec fn covers(mark: Mark, frame: Int, frames: Int) -> Bool {
+  mark.left * frames <= frame * columns and (frame + 1) * columns <= mark.right * frames
 }
 
 // Each frame is a flat step, as its colors are.

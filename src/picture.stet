@@ -2,6 +2,7 @@
 import io
 import ./chart
 import ./color { Color, black, hex_code }
+import ./meter
 import ./playback { Frame }
 import ./scenery
 import ./show { Show }
@@ -41,8 +42,10 @@ pub fn write_svg(show: Show, frames: [Frame], add: fn([u8]) fails io.Error) {
   poster = brightest(frames)
   for bulb in 0..show.bulbs.size { add(bulb_element(show, frames, scene, bulb, poster)) }
   add("</g>\n")
-  add(chart.draw(show, frames, scene.height).xml())
+  readings = meter.measure(show, frames)
+  add(chart.draw(show, readings, scene.height).xml())
   add(chart.playhead(show, scene.height))
+  add(chart.draw_overloads(show, readings, scene.height).xml())
   add("</svg>\n")
 }
 
@@ -92,12 +95,12 @@ spec fn steps_of(frames: [Frame], bulb: Size) -> [u8] {
 }
 
 // Nothing calls this. It's here to claim that `write_svg` writes every bulb, in wiring order, after
-// five pieces of scenery and before four of the chart.
+// five pieces of scenery and before five of the chart.
 pub fn pieces_written(show: Show, frames: [Frame]) -> List<List<u8>> {
   spec scene = scenery.view_of(show)
   spec poster = brightest(frames)
   claim if succeeds {
-    result.size == 5 + show.bulbs.size + 4 and every bulb in 0..show.bulbs.size {
+    result.size == 5 + show.bulbs.size + 5 and every bulb in 0..show.bulbs.size {
       result[5 + bulb] == bulb_element(show, frames, scene, bulb, poster).bytes
     }
   }
