@@ -816,3 +816,21 @@ test "bulbs are listed even if the floors don't fit" with scenarios {
   expect output_for("bulbs", rising_floors("0.1"))
     == "bulb,string,supply,along,x,y,z\n0,eaves,plug,2.000,2.000,2.000,0.000\n"
 }
+
+fn timed_candle(timing: Str) -> Text {
+  """
+    show {timing} ease=0
+    supply plug watts=1
+    {one_bulb}
+    glow candle color=white
+    """
+}
+
+test "a show with more than a million frames isn't played" with scenarios {
+  stderr = "lights: line 1: a show can have at most 1,000,000 frames, but this has 1,000,001. "
+    + "Lower its length or fps\n"
+  with_porch(() => {
+    expect run_command("power -", input: timed_candle("length=1000.001 fps=1000"))
+      == CommandResult { exit_code: 1, stderr }
+  })
+}
