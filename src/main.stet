@@ -41,6 +41,11 @@ claim before io.save_or_print(out, _) {
 
 claim never uses files except [files.read, io.save_or_print]
 
+// No show is played that's too large for it.
+claim before play(show) {
+  show.timing.frames <= 1_000_000 and show.timing.frames * show.bulbs.size <= 500_000_000
+}
+
 fn load(file: cli.FileOrDash, output: Output) -> Show {
   claim if succeeds {
     can_idle(result) and is_wired(result.strings, result.bulbs.size)
