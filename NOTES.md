@@ -25,6 +25,7 @@
 11. An effect isn't dimmed below its floor.
 12. `-o` never replaces a file that begins as a show does.
 13. Every overload can be seen in the chart.
+14. A show with more than 1,000,000 frames, or more than 500,000,000 frames times bulbs, is never played.
 
 ## Other rules
 - A color is red, green and blue, each a whole number from 0 to 255.
@@ -81,6 +82,7 @@
 - So that the arithmetic can't overflow, numbers are within a million of zero, and a bulb draws at
   most 1,000 W. `fps` is at most 1,000. Watts, `ease` and the show's length have at most three
   decimal places. Sizes and periods are at least 0.001.
+- A show is refused for its size as soon as that's known, which may be before another mistake is found.
 - An unknown setting is a mistake.
 - `--out` may not be the show's own file, however that begins. For a show from standard input or a
   pipe, that's any file with the same bytes.

@@ -170,7 +170,15 @@ darker than the table says. No test watches the animation.
 effect's level is from 0 to 1. A failure stops the program. Tests with extreme and damaged shows
 find none.
 
+## How large a show can be
+A show can have at most 1,000,000 frames, and its frames times its bulbs, spare ones included, can be
+at most 500,000,000. `svg`, `table` and `power` refuse a larger one before playing it, and exit with 1.
+`bulbs` still accepts it.
+
 The frames are held in memory, at about 3 bytes for each bulb in each frame. Ten minutes of 3,600
-bulbs at 30 fps takes about 30 seconds and 200 MB. The SVG takes 8 bytes for each, so for a browser
-keep to a few million. Each different priority adds time to every frame, so share a few among your
-effects: 60 take about seven times as long as 4.
+bulbs at 30 fps takes about 30 seconds and 200 MB. Supplies and priorities take memory too, which the
+limits don't count: that show takes 1 GB with 36 supplies and 60 priorities.
+
+The SVG takes 8 bytes for each bulb in each frame, so for a browser keep to a few million. Each
+different priority adds time to every frame, so share a few among your effects: 60 take about seven
+times as long as 4.

@@ -41,12 +41,12 @@ claim before io.save_or_print(out, _) {
 
 claim never uses files except [files.read, io.save_or_print]
 
-// No show is played that's too large for it.
+// Rule 14: a show that's too large is never played.
 claim before play(show) {
   show.timing.frames <= 1_000_000 and show.timing.frames * show.bulbs.size <= 500_000_000
 }
 
-fn load(file: cli.FileOrDash, output: Output) -> Show {
+fn load(file: cli.FileOrDash, output: Output, purpose: reader.Purpose) -> Show {
   claim if succeeds {
     can_idle(result) and is_wired(result.strings, result.bulbs.size)
   }
@@ -58,7 +58,7 @@ fn load(file: cli.FileOrDash, output: Output) -> Show {
   if output.out is some(out) { refuse_to_overwrite(out.path(), file, bytes) }
 
   text = bytes.utf8() else fail Failure { exit_code: 1, message: "the show isn't UTF-8 text" }
-  reader.read_show(text) catch Mistake(mistake) { fail failure_for(mistake) }
+  reader.read_show(text, purpose) catch Mistake(mistake) { fail failure_for(mistake) }
 }
 
 fn failure_for(mistake: Mistake) -> Failure {
@@ -98,7 +98,7 @@ fn run(command: Command) {
       (show, options)
   }
 
-  show = load(file, output)
+  show = load(file, output, if command is :bulbs(_, _) { :list } else { :play })
   io.save_or_print(output.out?.path(), add => match command {
     :svg(_, _) => picture.write_svg(show, play(show), add)
     :table(_, _) => tables.write_colors(show, play(show), add)

@@ -37,6 +37,13 @@ const shortest = 0.001        // A millimeter, or a millisecond.
 const most_fps = 1000         // Times are written to the millisecond.
 const most_bulb_watts = 1000  // With this, a supply's total can't overflow.
 
+// Playing holds every frame in memory.
+const most_frames = 1_000_000
+const most_colors = 500_000_000  // There's one for each bulb in each frame.
+
+// A show that's only listed can be of any size.
+pub type Purpose = play | list
+
 const bulb_keys: [Str] = ["supply", "bulbs", "watts", "idle"]
 
 // The things of one kind that have been named so far.
@@ -59,6 +66,7 @@ fn Names.find(self, statement: Statement, name: Str) -> read T {
 data StretchId { string: Size, stretch: Size }
 
 type Reader {
+  purpose: Purpose,
   show: Show = Show {},
   supplies: Names<Size> = Names { kind: "supply" },
   hooks: Names<Point> = Names { kind: "hook" },
@@ -66,13 +74,14 @@ type Reader {
   stretches: Names<StretchLine> = Names { kind: "string" },    // Just those of strands.
   strings: Names<List<StretchId>> = Names { kind: "string" },  // All that on= can name.
   effects: Names<Size> = Names { kind: "effect" },
-  has_timing: Bool = false,
+  show_line: Int? = none,
 }
   claim is_wired(@show.strings, @show.bulbs.size)
   claim every string in @show.strings { is_hung(string, @show.bulbs) }
   claim skips_spares(@show.effects, @show.bulbs)
 
-pub fn read_show(text: Str) -> Show {
+pub fn read_show(text: Str, purpose: Purpose = :play) -> Show {
+  claim if succeeds and purpose is :play { is_small_enough(result) }
   claim if succeeds { skips_spares(result.effects, result.bulbs) }
   claim if succeeds { power.can_idle(result) }
   claim if succeeds { is_wired(result.strings, result.bulbs.size) }
@@ -88,7 +97,7 @@ pub fn read_show(text: Str) -> Show {
   lines = parse_all(text)
   for statement in lines { _ = kind_of(statement) }  // A misspelled kind explains other mistakes.
 
-  var reader = Reader {}
+  var reader = Reader { purpose }
   reader.read_pass(:parts, lines)
   reader.read_stretches(lines)
   reader.read_pass(:lights, lines)
@@ -114,6 +123,9 @@ fn Reader.read_pass(edit self, pass: Pass, lines: [Statement]) {
 
     kind = kind_of(statement)
     if kind.pass == pass { @add(kind, statement) }
+
+    // This can't wait for the last line, since the bulbs alone could use up the memory.
+    if @purpose is :play { @check_size() }
   }
 }
 
@@ -154,8 +166,8 @@ fn kind_of(statement: Statement) -> Kind {
 fn Reader.set_timing(edit self, statement: Statement) {
   statement.refuse_name()
   statement.allow_only(["length", "fps", "ease"])
-  if @has_timing { fail statement.mistake("there's already a show line") }
-  @has_timing = true
+  if @show_line is not none { fail statement.mistake("there's already a show line") }
+  @show_line = statement.line
 
   fps = statement.whole("fps", 1, most_fps, fallback: 20)
   length_ms = statement.thousandths("length", fallback: 10_000)
@@ -165,6 +177,25 @@ fn Reader.set_timing(edit self, statement: Statement) {
     frames: (length_ms * fps).ceil_div(1000),
     fps,
     ease_frames: max((ease_ms * fps).ceil_div(1000), 1),
+  }
+}
+
+fn Reader.check_size(self) {
+  claim succeeds == is_small_enough(@show)
+
+  frames = @show.timing.frames
+  if frames > most_frames {
+    var message = "a show can have at most {most_frames.with_commas()} frames, "
+    message += "but this has {frames.with_commas()}. Lower its length or fps"
+    fail Mistake { line: @show_line, message }
+  }
+
+  most_bulbs = most_colors / frames
+  if @show.bulbs.size > most_bulbs {
+    var message = "a show's frames times its bulbs can be at most {most_colors.with_commas()}. "
+    message += "With {frames.with_noun("frame", "frames")}, that's {most_bulbs.with_commas()} bulbs, "
+    message += "spare ones included. Lower its length or fps, or use fewer bulbs"
+    fail Mistake { line: @show_line, message }
   }
 }
 
@@ -334,6 +365,10 @@ fn read_watts(statement: Statement) -> (Int, Int) {
 }
 
 // The rest is for claims.
+spec fn is_small_enough(show: Show) -> Bool {
+  show.timing.frames <= 1_000_000 and show.timing.frames * show.bulbs.size <= 500_000_000
+}
+
 spec fn names_of(strings: [LightString]) -> List<Text?> { strings.map(string => some(string.name)) }
 
 spec fn wiring_order(lines: [Statement]) -> List<Text?> {
