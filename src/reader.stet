@@ -83,6 +83,7 @@ type Reader {
 pub fn read_show(text: Str, purpose: Purpose = :play) -> Show {
   claim if succeeds and purpose is :play { is_small_enough(result) }
   claim if succeeds { skips_spares(result.effects, result.bulbs) }
+  claim if succeeds { starts_in_time(result) }
   claim if succeeds { power.can_idle(result) }
   claim if succeeds { is_wired(result.strings, result.bulbs.size) }
   claim if succeeds {
@@ -367,6 +368,10 @@ fn read_watts(statement: Statement) -> (Int, Int) {
 // The rest is for claims.
 spec fn is_small_enough(show: Show) -> Bool {
   show.timing.frames <= 1_000_000 and show.timing.frames * show.bulbs.size <= 500_000_000
+}
+
+spec fn starts_in_time(show: Show) -> Bool {
+  every effect in show.effects { effect.start < F64(show.timing.frames) / F64(show.timing.fps) }
 }
 
 spec fn names_of(strings: [LightString]) -> List<Text?> { strings.map(string => some(string.name)) }
