@@ -26,6 +26,7 @@
 12. `-o` never replaces a file that begins as a show does.
 13. Every overload can be seen in the chart.
 14. A show with more than 1,000,000 frames, or more than 500,000,000 frames times bulbs, is never played.
+15. Every effect starts before the show's end, once that's rounded up to whole frames.
 
 ## Other rules
 - A color is red, green and blue, each a whole number from 0 to 255.
@@ -53,7 +54,7 @@
 - The report gives each effect's lowest level, over the frames in which it lights that supply's bulbs.
 - A show's length and `ease` are rounded up to whole frames. Frames and bulbs are numbered from 0.
 - An effect plays in the frames from its start until just before its end, so one that falls between
-  two frames isn't seen. It may end after the show does, but not start there.
+  two frames isn't seen. It may end after the show does.
 - A chase treats its strings and stretches as joined end to end, in the order that `on` lists them,
   each at its whole length, even if it has no bulbs. A comet's head that's within a micron of a bulb
   is on it.

@@ -63,7 +63,9 @@ order** is the order of the lines that have bulbs, strands included, each from i
 Every effect also takes [`on=`everything] [`color=warm`] [`brightness=100`] [`start=0`]
 [`end=`the show's] [`fade=0`] [`priority=0`] and [`floor=0`]: see How it dims. `on` and `color` can
 be lists. A color is `#rrggbb` or warm, white, ice, red, orange, gold, green, teal, blue, purple or
-pink. Where effects overlap, their light adds up, to at most 255 in each channel.
+pink. Where effects overlap, their light adds up, to at most 255 in each channel. An effect may end
+after the show, but it's a mistake to start at or after the show's end, which is `length` rounded up to
+whole frames.
 
 ## Strands
 A strand is lights as you buy them, with bulbs a fixed distance apart.

@@ -118,7 +118,14 @@ fn Reader.read_pass(edit self, pass: Pass, lines: [Statement]) {
     names_of(@show.strings) == before + if pass is :lights { wiring_order(lines) } else { [] }
   }
 
+  // The timing is settled before there are any effects.
+  claim if succeeds and pass is not :effects { @show.effects.size == (old @show).effects.size }
+  claim if succeeds and pass is :effects and starts_in_time(old @show) { starts_in_time(@show) }
+
+  claim if succeeds and @purpose is :play and is_small_enough(old @show) { is_small_enough(@show) }
+
   for at, statement in lines {
+    invariant if pass is :effects and starts_in_time(old @show) { starts_in_time(@show) }
     invariant names_of(@show.strings)
       == before + if pass is :lights { wiring_order(lines[..at]) } else { [] }
 
@@ -135,6 +142,10 @@ fn Reader.add(edit self, kind: Kind, statement: Statement) {
   claim if succeeds {
     names_of(@show.strings)
       == names_of(old @show.strings) + if has_bulbs(statement) { [statement.label] } else { [] }
+  }
+
+  claim if succeeds and kind.pass is :effects and starts_in_time(old @show) {
+    starts_in_time(@show)
   }
 
   match kind {
@@ -371,7 +382,9 @@ spec fn is_small_enough(show: Show) -> Bool {
 }
 
 spec fn starts_in_time(show: Show) -> Bool {
-  every effect in show.effects { effect.start < F64(show.timing.frames) / F64(show.timing.fps) }
+  every effect in show.effects {
+    effect.start < F64(show.timing.frames) / F64(show.timing.fps)
+  }
 }
 
 spec fn names_of(strings: [LightString]) -> List<Text?> { strings.map(string => some(string.name)) }

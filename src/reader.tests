@@ -131,7 +131,9 @@ test "an effect that can't be played is refused" {
   (line, message) = each(
     ("glow g on=c", "there's no string named 'c'"),
     ("glow g on=a,a", "on= lists 'a' twice"),
-    ("glow g start=10", "an effect has to start before it ends"),
+    ("glow g start=5 end=5", "an effect has to start before it ends"),
+    ("glow g start=10", "an effect has to start before the show ends, at 10 s"),
+    ("sweep s start=10 end=12", "an effect has to start before the show ends, at 10 s"),
     ("glow g start=11 end=12", "start must be a number from 0 to 10"),
     ("glow g color=red,", "'' isn't a color"),
     ("glow g speed=1", "glow has no setting 'speed'"),
@@ -142,6 +144,24 @@ test "an effect that can't be played is refused" {
     ("show\nshow", "there's already a show line"),
   )
   expect mistake_in("{two_strings}\n{line}").starts_with(message)
+}
+
+type Milliseconds = Int where 1 <= it <= 3000
+type Rate = Int where 1 <= it <= 1000
+
+// This is in whole numbers, so it shows that rounding never moves the end.
+test "the latest start is the last millisecond before the show's last frame ends" (
+  length: Milliseconds,
+  fps: Rate,
+  has_end: Bool,
+) {
+  frames = (length * fps + 999) / 1000
+  too_late = (frames * 1000 + fps - 1) / fps
+  for start in [too_late - 1, too_late] {
+    glow = "glow g start={F64(start) / 1000} {if has_end { "end=9" } else { "" }}"
+    mistake = mistake_in("{two_strings}\n{glow}\nshow length={F64(length) / 1000} fps={fps}")
+    expect (mistake == "nothing") == (start < too_late)
+  }
 }
 
 test "a supply has to be able to feed its bulbs when they're dark" {

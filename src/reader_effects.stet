@@ -105,6 +105,10 @@ fn Reader.add_effect(
   @effects.define(statement, @show.effects.size)
   length = @show.timing.seconds()
   start = statement.number("start", 0, length, fallback: 0)
+  if start >= length {
+    fail statement.mistake("an effect has to start before the show ends, at {length} s")
+  }
+
   end = statement.number("end", 0, fallback: length)
   if end <= start {
     fail statement.mistake("an effect has to start before it ends")
