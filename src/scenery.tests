@@ -68,3 +68,41 @@ test "hooks that a strand doesn't reach are still drawn" {
   expect path_in(drawing_of("bulbs=1 pitch=1"), hook_color)
     == "M50,50h0M550,50h0M550,250h0M1150,250h0"
 }
+
+// Checks that the ground straight below each place is in the picture, and below the horizon.
+// Returns how high the ground is, in pixels.
+fn expect_grounded(text: Str, places: [Point]) -> F64 {
+  show = read_show(text)
+  scene = view_of(show)
+  drawing = draw(show, scene).xml()
+  ground =
+    drawing.lines().first_where(line => line.contains("url(#ground)")) else panic("no ground")
+  horizon = ground.split('"').list()[1].to_float() else panic("it isn't a number")
+  for place in places {
+    spot = scene.spot(vec3(place.x, 0, place.z))
+    expect 0 < spot.x < view.width and 0 <= horizon and horizon + 1 < spot.y < scene.height - 1
+  }
+
+  scene.height - horizon
+}
+
+fn patio(hooks: Str) -> Text {
+  """
+    supply plug watts=9
+    hook a at=0,2.5,-6
+    hook b at=0,2.5,6
+    hook c at=5,2.5,6
+    hook d at=5,2.5,-6
+    string round hooks={hooks} supply=plug bulbs=100 watts=1
+    """
+}
+
+test "a deep patio has the same ground under it, whichever hook comes first" {
+  corners: List<Point> = [vec3(0, 0, -6), vec3(0, 0, 6), vec3(5, 0, 6), vec3(5, 0, -6)]
+  expect expect_grounded(patio("a,b,c,d,a"), corners)
+    == expect_grounded(patio("b,c,d,a,b"), corners)
+}
+
+test "a trunk at the back stands on the ground" {
+  _ = expect_grounded("{patio("b,c")}\ntrunk oak at=3,0,-6 radius=0.2 height=2", [vec3(3, 0, -6)])
+}
