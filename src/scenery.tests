@@ -106,3 +106,35 @@ test "a deep patio has the same ground under it, whichever hook comes first" {
 test "a trunk at the back stands on the ground" {
   _ = expect_grounded("{patio("b,c")}\ntrunk oak at=3,0,-6 radius=0.2 height=2", [vec3(3, 0, -6)])
 }
+
+type Step = Int where -9 <= it <= 9
+type Zoom = Int where -1 <= it <= 5
+
+// Each hook is a step to the right of the one before, so that no two are in the same place.
+test "there's ground below every trunk and used hook, in either order" (
+  hooks: [(Step, Step); 4],
+  trunks: [(Step, Step, Step)?; 2],
+  zoom: Zoom,
+) {
+  meters = 10.0.powi(zoom)
+  var lines: List<Text> = ["supply plug watts=9"], places = List<Point>()
+  for at, (y, z) in hooks {
+    place = vec3(F64(at), F64(y), F64(z)) * meters
+    lines.push("hook h{at} at={place.x},{place.y},{place.z}")
+    places.push(place)
+  }
+
+  for at, (x, y, z) in trunks.filter_map(each => each) {
+    place = vec3(F64(x), F64(y), F64(z)) * meters
+    lines.push("trunk t{at} at={place.x},{place.y},{place.z} radius=0.2 height=2")
+    lines.push("spiral wrap{at} trunk=t{at} turns=2 supply=plug bulbs=2 watts=1")
+    places.push(place)
+  }
+
+  // The strand's one bulb leaves its other hooks bare.
+  lines.push("string eaves hooks=h0,h1 supply=plug bulbs=2 watts=1")
+  lines.push("string rail hooks=h2,h3")
+  lines.push("strand main along=rail supply=plug bulbs=1 pitch=1 watts=1")
+  expect expect_grounded(lines.join("\n"), places)
+    == expect_grounded(lines.reversed().join("\n"), places)
+}
