@@ -27,6 +27,8 @@
 13. Every overload can be seen in the chart.
 14. A show with more than 1,000,000 frames, or more than 500,000,000 frames times bulbs, is never played.
 15. Every effect starts before the show's end, once that's rounded up to whole frames.
+16. The ground straight below each trunk, and each hook that's used, is in the picture and below the
+    horizon, in whatever order they're given.
 
 ## Other rules
 - A color is red, green and blue, each a whole number from 0 to 255.
@@ -72,6 +74,8 @@
 - The report's counts have commas, as in 1,200 hung. A bulb's number has none, as in the tables.
 - The picture has a strand's `lead` as bare wire, and all of its route's hooks, even past its last bulb.
 - Wires pass through the ground and the house. The report gives the height of each string's lowest bulb.
+- The horizon is 4 m back, or else 20 pixels above the furthest of rule 16's spots, whichever is higher.
+  Boxes and panels don't move it.
 - In the picture, only trunks hide bulbs. Where bulbs overlap, each channel shows the brightest of
   them. A viewer that can't animate shows the brightest frame.
 - In the chart, an overload's red is rounded out to whole pixels, so a slight one can rise just above

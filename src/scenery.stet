@@ -7,6 +7,8 @@ import ./show { LightString, Panel, Show, Trunk }
 import ./view { Spot, View, is_hidden, outline }
 import ./wire { Point }
 
+const ground_behind = 20.0  // In pixels.
+
 pub fn view_of(show: Show) -> View {
   var points = show.strings.flat_map(string => wires_of(show, string).join([]) + hooks_of(string))
   points.extend(show.bulbs.map(bulb => bulb.position))
@@ -16,15 +18,27 @@ pub fn view_of(show: Show) -> View {
     points.push(trunk.base + vec3(0, trunk.height * 1.6, 0))  // This leaves room for the branches.
   }
 
-  points.push(vec3(points[0].x, 0, points[0].z))  // The ground is always in view.
-  View.around(points)
+  View.around(points + ground_points(show))
+}
+
+// The ground straight below each trunk, and each hook that's used.
+fn ground_points(show: Show) -> List<Point> {
+  places = show.trunks.map(trunk => trunk.base) + show.strings.flat_map(hooks_of)
+  places.map(place => vec3(place.x, 0, place.z))
+}
+
+// The horizon is 4 m back, or further if that's needed to leave some ground behind everything.
+fn horizon_of(show: Show, scene: View) -> F64 {
+  var horizon = scene.spot(vec3(0, 0, -4)).y
+  for point in ground_points(show) { horizon = min(horizon, scene.spot(point).y - ground_behind) }
+  max(horizon, 0).round()
 }
 
 // Bulbs are drawn 5 cm across, unless that would be too small to see or large enough to crowd.
 pub fn bulb_radius(scene: View) -> F64 { (0.025 * scene.scale).clamp(1.8, 4).round_to(1) }
 
 pub fn draw(show: Show, scene: View) -> Html {
-  var parts: List<Html> = [night(scene)]
+  var parts: List<Html> = [night(scene, horizon_of(show, scene))]
   for panel in show.panels { parts.push(draw_panel(panel, scene)) }
   for trunk in show.trunks.sorted_by(each => each.base.z) { parts.push(draw_tree(trunk, scene)) }
   for string in show.strings { parts.push(draw_string(show, string, scene)) }
@@ -33,8 +47,7 @@ pub fn draw(show: Show, scene: View) -> Html {
   "<svg width='{view.width}' height='{scene.height}'>\n{parts}</svg>"
 }
 
-fn night(scene: View) -> Html {
-  horizon = scene.spot(vec3(0, 0, -4)).y.clamp(0, scene.height).round()
+fn night(scene: View, horizon: F64) -> Html {
   var rng = random.new(1), stars = ""
   for _ in 0..110 {
     stars += "M{spot_text(vec2(rng.float() * view.width, rng.float() * horizon * 0.85))}h0"
