@@ -1,10 +1,7 @@
 # Notes
 
 ## Open questions
-- **What if the floors don't fit a supply?** The ticket doesn't say what happens when every effect is
-  down to its floor and a frame is still over. No output could keep both rules 2 and 11, so `svg`,
-  `table` and `power` refuse the show and exit with 1. Would you rather that it played, went below
-  the floors in just those frames, and said so in `power`?
+None.
 
 ## Rules that must always hold
 1. Every bulb has exactly one whole-number color in every frame, listed in wiring order.
@@ -29,6 +26,7 @@
 15. Every effect starts before the show's end, once that's rounded up to whole frames.
 16. The ground straight below each trunk, and each hook that's used, is in the picture and below the
     horizon, in whatever order they're given.
+17. A show is refused if some frame is over a supply's limit even with every effect at its floor.
 
 ## Other rules
 - A color is red, green and blue, each a whole number from 0 to 255.
@@ -76,6 +74,7 @@
 - Wires pass through the ground and the house. The report gives the height of each string's lowest bulb.
 - The horizon is 4 m back, or else 20 pixels above the furthest of rule 16's spots, whichever is higher.
   Boxes and panels don't move it.
+- Trees are drawn over the house, even from behind it. A supply's long name may be cut off in the chart.
 - In the picture, only trunks hide bulbs. Where bulbs overlap, each channel shows the brightest of
   them. A viewer that can't animate shows the brightest frame.
 - In the chart, an overload's red is rounded out to whole pixels, so a slight one can rise just above
