@@ -120,7 +120,7 @@ the show, exit with 1, and say how much the floors need:
 - Each effect's light is counted once, at its own priority, from its start until just before its
   end. Each priority's light is added up, to at most 255, and then dimmed to its level on that bulb's
   supply. A bulb's color is the sum of those, rounded down, and again at most 255.
-- (2) No supply exceeds its limit on any frame. That's by the model of power in NOTES.md, which
+- (2, 17) No supply exceeds its limit on any frame. That's by the model of power in NOTES.md, which
   leaves out losses in the wire. A show is refused if a supply can't feed its bulbs when they're dark,
   or can't feed some frame with every priority at its floor. Dimming finds a fit for every other show.
 - (3) Bulbs on a supply that stays within its limit throughout get exactly the colors that the
@@ -148,6 +148,12 @@ the show, exit with 1, and say how much the floors need:
 - (11) A priority's floor is the highest among its effects, and its dimming level is never below
   that, on any supply or frame. So each channel of a bulb keeps at least the floor's share of what
   any one effect asks of it, rounded down. Faint light can still go black: 5% of 13 is 0.
+- (12) `-o` saves only after checking its file, and finding that it doesn't begin as a show does.
+  Nothing else writes a file. Recognizing how a show begins is only tested.
+- (13) Every frame that the chart's readings put over the limit gets a mark that spans it and is at
+  least two pixels wide. The readings, and a mark's height and drawing, are only tested.
+- (14) No show is played that's over either limit on its size.
+- (15) Every effect starts before the end of the show's last frame.
 - The level that `power` works out for an effect on a supply is the lowest that it has in any frame
   in which it lights that supply's bulbs.
 
@@ -160,13 +166,14 @@ the show, exit with 1, and say how much the floors need:
   meets its hooks, has the sag or length that was asked for, and hangs in balance.
 - The point that's a given distance along a route, and the report's counts of hung, spare and missing
   bulbs. Tests compare those with exact arithmetic, on straight stretches.
-- Where the picture draws each bulb, how it's timed, and the scenery. The chart, the rest of `power`,
-  and `bulbs` are only tested too, and so is printing or saving the output.
+- Where the picture draws each bulb, how it's timed, and the scenery, including the ground (16). The
+  rest of the chart and of `power` is only tested too, and so are `bulbs` and printing or saving.
 
 Generated shows with floors are compared with a slow model. A script also checks the order, the
 limits, the colors and a floor from the output alone, on 1,800 bulbs, and one checks a strand of a
 million. Another has Chromium, if it's installed, draw a first frame, and checks that no bulb looks
-darker than the table says. No test watches the animation.
+darker than the table says. One more has it look for each overload's red in the chart. No test
+watches the animation.
 
 **Checked at run time:** indexes and arithmetic that the compiler couldn't prove safe, and that an
 effect's level is from 0 to 1. A failure stops the program. Tests with extreme and damaged shows
