@@ -53,6 +53,7 @@ pub fn find_ceilings(show: Show, supply: Size, layers: [Layer], floors: [Gain]) 
   }
 
   for tier in 0..layers.size {
+    // A tier is only reached while the frame is still over.
     invariant gains.size == layers.size and not is_safe(show, supply, layers, gains)
     invariant every each in 0..layers.size {
       gains[each] == full_gain

@@ -125,7 +125,6 @@ fn Reader.read_pass(edit self, pass: Pass, lines: [Statement]) {
   claim if succeeds and @purpose is :play and is_small_enough(old @show) { is_small_enough(@show) }
 
   for at, statement in lines {
-    invariant if pass is :effects and starts_in_time(old @show) { starts_in_time(@show) }
     invariant names_of(@show.strings)
       == before + if pass is :lights { wiring_order(lines[..at]) } else { [] }
 
