@@ -186,7 +186,8 @@ at most 500,000,000. `svg`, `table` and `power` refuse a larger one before playi
 
 The frames are held in memory, at about 3 bytes for each bulb in each frame. Ten minutes of 3,600
 bulbs at 30 fps takes about 30 seconds and 200 MB. Supplies and priorities take memory too, which the
-limits don't count: that show takes 1 GB with 36 supplies and 60 priorities.
+limits don't count: that show takes 1 GB with 36 supplies and 60 priorities. Each bulb also takes about
+100 bytes of its own. At both limits, with 500 bulbs, a show takes a minute or two and over 2 GB.
 
 The SVG takes 8 bytes for each bulb in each frame, so for a browser keep to a few million. Each
 different priority adds time to every frame, so share a few among your effects: 60 take about seven
