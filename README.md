@@ -114,46 +114,46 @@ the show, exit with 1, and say how much the floors need:
     lights: line 2: the bulbs on plug draw 0.19 W at 1.00 s, even with every effect down to its floor. Lower a floor, or use a larger supply
 
 ## What's proved, and what's tested
-**Proved,** for any show that's read and played to its end. The numbers are the rules in NOTES.md.
-- (1) Every bulb has exactly one whole-number color in every frame. The bulbs go in the order of
+**Proved,** for any show that's read and played to its end.
+- Every bulb has exactly one whole-number color in every frame. The bulbs go in the order of
   the lines that have them, and the table has a row for each in that order, frame by frame.
 - Each effect's light is counted once, at its own priority, from its start until just before its
   end. Each priority's light is added up, to at most 255, and then dimmed to its level on that bulb's
   supply. A bulb's color is the sum of those, rounded down, and again at most 255.
-- (2, 17) No supply exceeds its limit on any frame. That's by the model of power in NOTES.md, which
+- No supply exceeds its limit on any frame. That's by the model of power in NOTES.md, which
   leaves out losses in the wire. A show is refused if a supply can't feed its bulbs when they're dark,
   or can't feed some frame with every priority at its floor. Dimming finds a fit for every other show.
-- (3) Bulbs on a supply that stays within its limit throughout get exactly the colors that the
+- Bulbs on a supply that stays within its limit throughout get exactly the colors that the
   effects add up to.
-- (4) A priority is dimmed only for an overloaded frame that it lights. The less important ones that
+- A priority is dimmed only for an overloaded frame that it lights. The less important ones that
   light that frame are at their floors in it.
   - It's dimmed no further than that frame, and the ramp to or from it, call for. That's worked out
     with the more important ones at full, so some power can go unused while they're easing.
   - On the ramp, those less important ones may be above their floors, by no more than the ramp allows.
     Any whose floor is 0 is dimmed at least as much as the more important one.
-- (5) From one frame to the next, a priority's dimming level moves by at most one frame's share of
+- From one frame to the next, a priority's dimming level moves by at most one frame's share of
   `ease` (rounded up to 0.01%), even where the show loops. So dimming moves a channel by at most that
   share of its priorities' light, rounded up. An effect's own changes can still be sudden.
-- (6) A string's or a spiral's own bulbs are at even distances along its wire, from one end to the
+- A string's or a spiral's own bulbs are at even distances along its wire, from one end to the
   other, to a trillionth of its length. That's for any wire from a micron to 1e30 m long.
-- (7) The table's rows, and the colors listed for each bulb in the picture, are the colors that were
+- The table's rows, and the colors listed for each bulb in the picture, are the colors that were
   played. How they look isn't proved: the picture's glow brightens them, and a trunk hides them.
-- (8) A priority is dimmed on a supply only within `ease` of a frame in which it lights that supply's
+- A priority is dimmed on a supply only within `ease` of a frame in which it lights that supply's
   bulbs and the supply is overloaded. The show loops, so its end counts as next to its start.
-- (9) A strand's first bulb is `lead` along its route, and each of the others is one `pitch` further,
+- A strand's first bulb is `lead` along its route, and each of the others is one `pitch` further,
   to a millionth of it. Each belongs to the first stretch within a micron of that distance, or else
   is spare. With `set`, it has whole sets, one more bulb wouldn't fit, and the last set is needed.
-- (10) A spare bulb is black in every frame. It has the same supply and idle power as the rest of its
-  strand, and the limit in (2) counts it.
-- (11) A priority's floor is the highest among its effects, and its dimming level is never below
+- A spare bulb is black in every frame. It has the same supply and idle power as the rest of its
+  strand, and the supply's limit counts it.
+- A priority's floor is the highest among its effects, and its dimming level is never below
   that, on any supply or frame. So each channel of a bulb keeps at least the floor's share of what
   any one effect asks of it, rounded down. Faint light can still go black: 5% of 13 is 0.
-- (12) `-o` saves only after checking its file, and finding that it doesn't begin as a show does.
+- `-o` saves only after checking its file, and finding that it doesn't begin as a show does.
   Nothing else writes a file. Recognizing how a show begins is only tested.
-- (13) Every frame that the chart's readings put over the limit gets a mark that spans it and is at
+- Every frame that the chart's readings put over the limit gets a mark that spans it and is at
   least two pixels wide. The readings, and a mark's height and drawing, are only tested.
-- (14) No show is played that's over either limit on its size.
-- (15) Every effect starts before the end of the show's last frame.
+- No show is played that's over either limit on its size.
+- Every effect starts before the end of the show's last frame.
 - The level that `power` works out for an effect on a supply is the lowest that it has in any frame
   in which it lights that supply's bulbs.
 
@@ -166,7 +166,7 @@ the show, exit with 1, and say how much the floors need:
   meets its hooks, has the sag or length that was asked for, and hangs in balance.
 - The point that's a given distance along a route, and the report's counts of hung, spare and missing
   bulbs. Tests compare those with exact arithmetic, on straight stretches.
-- Where the picture draws each bulb, how it's timed, and the scenery, including the ground (16). The
+- Where the picture draws each bulb, how it's timed, and the scenery, including the ground. The
   rest of the chart and of `power` is only tested too, and so are `bulbs` and printing or saving.
 
 Generated shows with floors are compared with a slow model. A script also checks the order, the

@@ -100,7 +100,7 @@ data Mark { left: Int, right: Int, asked: Int }
 
 // Frames that begin in the same column share a mark.
 fn marks_for(asked_by_frame: [Int], budget: Int) -> List<Mark> {
-  // Rule 13: every overloaded frame has a mark, and each mark is two pixels wide or more.
+  // Rule 11: every overloaded frame has a mark, and each mark is two pixels wide or more.
   claim every frame, asked in asked_by_frame {
     if asked > budget {
       any mark in result {

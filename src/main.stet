@@ -34,7 +34,7 @@ Output is cli.Cli { out as "-o --out FILE" }
 
 data Failure { exit_code: u8, message: Text }
 
-// Rule 12: nothing is saved over a file unless that was found not to be a show.
+// Rule 13: nothing is saved over a file unless that was found not to be a show.
 claim before io.save_or_print(out, _) {
   if out is some(path) { begins_as_show(path) returned false }
 }

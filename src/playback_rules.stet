@@ -23,7 +23,7 @@ pub proof fn colors_never_jump(show: Show, frame: Size, bulb: Size, led: color.L
   }
 }
 
-// Rule 10: a spare bulb is dark in every frame.
+// Rule 8: a spare bulb is dark in every frame.
 pub proof fn spare_bulbs_stay_dark(show: Show, frame: Size, bulb: Size) {
   require skips_spares(show.effects, show.bulbs), frame < show.timing.frames
   require bulb < show.bulbs.size, show.bulbs[bulb].stretch is none
@@ -41,7 +41,7 @@ pub proof fn spare_bulbs_stay_dark(show: Show, frame: Size, bulb: Size) {
   }
 }
 
-// Rule 11: no effect's level is ever below its floor, on any supply.
+// Rule 6: no effect's level is ever below its floor, on any supply.
 pub proof fn floors_are_kept(show: Show, at: Size, frame: Size, supply: Size, tier: Size) {
   require at < show.effects.size, frame < show.timing.frames, supply < show.supplies.size
   claim if play(show) returns frames and priorities(show).get(tier) == show.effects[at].priority {
