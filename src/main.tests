@@ -4,6 +4,21 @@ import server/scenarios {
 }
 import sim
 
+// Runs a scene on a machine that has the program, and just these files.
+fn with_files(files: [(Str, [u8])], scene: fn()) {
+  scenarios.run(main, autostart: false, files: files, scene)
+}
+
+// Runs one command, with the show on its standard input.
+fn result_for(command: Str, show: Str) -> CommandResult {
+  var result = CommandResult {}
+  with_files([], () => { result = run_command("{command} -", input: show) })
+
+  result
+}
+
+fn output_for(command: Str, show: Str) -> Text { result_for(command, show).stdout }
+
 const porch = """
   supply plug watts=1.065
   hook left at=0,2,0
@@ -14,9 +29,7 @@ const porch = """
   glow flash color=#ff0000 start=0.5 end=1 priority=1
   """
 
-fn with_porch(scene: fn()) {
-  scenarios.run(main, autostart: false, files: [("porch", porch)], scene)
-}
+fn with_porch(scene: fn()) { with_files([("porch", porch)], scene) }
 
 const positions = """
   bulb,string,supply,along,x,y,z
@@ -49,15 +62,6 @@ const two_supplies = """
   glow early color=#640000 end=1
   glow late color=#0000c8 start=1
   """
-
-fn output_for(command: Str, show: Str) -> Text {
-  var output = ""
-  scenarios.run(main, autostart: false, () => {
-    output = run_command("{command} -", input: show).stdout
-  })
-
-  output
-}
 
 test "each bulb is listed with its own number, string, supply and place" with scenarios {
   expect output_for("bulbs", two_supplies) == """
@@ -333,8 +337,7 @@ test "a copy of the show isn't overwritten" with scenarios {
 
 test "the file that's being read isn't overwritten, however it begins" with scenarios {
   text = "shwo length=1\n{porch}"
-  with_porch(() => {
-    write_file("typo", text)
+  with_files([("typo", text)], () => {
     expect run_command("bulbs {each("typo", "-")} -o typo", input: text)
       == CommandResult { exit_code: 2, stderr: "lights: --out would overwrite the show\n" }
     expect read_file("typo") == text
@@ -371,21 +374,26 @@ test "an opening isn't dimmed for a finale that it never meets" with scenarios {
       finale dims to 98%.
 
     """
-  scenarios.run(main, autostart: false, files: [("porch", two_scenes)], () => {
+  with_files([("porch", two_scenes)], () => {
     expect run_command("power porch") == CommandResult { stdout: expected }
     rows = run_command("table porch").stdout
     expect rows.lines()[1..1 + 100 * 50].all(row => row.ends_with(",eaves,200,0,0"))
   })
 }
 
-// Checks the table of an eight-frame show. Its first string is one bulb on the supply "plug", and
-// draws a milliwatt for each step of a channel. `strings` has each one's colors, frame by frame.
+// A step of a channel costs a milliwatt.
+const one_bulb = """
+  hook left at=0,2,0
+  hook right at=4,2,0
+  string eaves hooks=left,right supply=plug bulbs=1 watts=0.765
+  """
+
+// Checks the table of an eight-frame show that has `one_bulb` and then these lines. `strings` has
+// each one-bulb string's colors, frame by frame.
 fn expect_table(lines: Str, strings: [(Str, Str)]) {
   show = """
     show length=8 fps=1 ease=4
-    hook left at=0,2,0
-    hook right at=4,2,0
-    string eaves hooks=left,right supply=plug bulbs=1 watts=0.765
+    {one_bulb}
     {lines}
     """
   var expected = "frame,seconds,bulb,string,red,green,blue\n"
@@ -395,7 +403,7 @@ fn expect_table(lines: Str, strings: [(Str, Str)]) {
     }
   }
 
-  scenarios.run(main, autostart: false, files: [("porch", show)], () => {
+  with_files([("porch", show)], () => {
     expect run_command("table porch") == CommandResult { stdout: expected }
   })
 }
@@ -658,18 +666,9 @@ test "a strand's mistakes exit with 1" with scenarios {
       "line 9: 'rail' is used twice. It's already in the strand on line 8",
     ),
   )
-  with_porch(() => {
-    expect run_command("power -", input: "supply plug watts=0.1\n{steps}\n{strand}{more}")
-      == CommandResult { exit_code: 1, stderr: "lights: {message}\n" }
-  })
+  expect result_for("power", "supply plug watts=0.1\n{steps}\n{strand}{more}")
+    == CommandResult { exit_code: 1, stderr: "lights: {message}\n" }
 }
-
-// A step of a channel costs a milliwatt.
-const one_bulb = """
-  hook left at=0,2,0
-  hook right at=4,2,0
-  string eaves hooks=left,right supply=plug bulbs=1 watts=0.765
-  """
 
 fn floored_candle(watts: Str) -> Text {
   """
@@ -778,9 +777,7 @@ test "equal priorities share their highest floor, on every supply and throughout
 test "a floor that's too high or not whole exits with 1" with scenarios {
   show = floored_candle("1").replace("floor=40", each("floor=101", "floor=12.5"))
   stderr = "lights: line 6: floor must be a whole number from 0 to 100\n"
-  with_porch(() => {
-    expect run_command("power -", input: show) == CommandResult { exit_code: 1, stderr }
-  })
+  expect result_for("power", show) == CommandResult { exit_code: 1, stderr }
 }
 
 // At their floors, and with its idle power, the bulb draws 90, 140, 190 and 90 mW.
@@ -801,8 +798,7 @@ test "floors that don't fit a supply are refused, with what they need" with scen
   command = "{each("svg", "table", "power")} -{each("", " -o saved")}"
   stderr = "lights: line 3: the bulbs on plug draw 0.19 W at 1.00 s, even with every effect down "
     + "to its floor. Lower a floor, or use a larger supply\n"
-  with_porch(() => {
-    write_file("saved", "before")
+  with_files([("saved", "before")], () => {
     expect run_command(command, input: show) == CommandResult { exit_code: 1, stderr }
     expect read_file("saved") == "before"
   })
@@ -829,11 +825,8 @@ fn timed_candle(timing: Str) -> Text {
 test "a show with more than a million frames isn't played" with scenarios {
   stderr = "lights: line 1: a show can have at most 1,000,000 frames, but this has 1,000,001. "
     + "Lower its length or fps\n"
-  with_porch(() => {
-    command = each("svg", "table", "power")
-    expect run_command("{command} -", input: timed_candle("length=1000.001 fps=1000"))
-      == CommandResult { exit_code: 1, stderr }
-  })
+  expect result_for(each("svg", "table", "power"), timed_candle("length=1000.001 fps=1000"))
+    == CommandResult { exit_code: 1, stderr }
 }
 
 // All but five of the bulbs are spare.
@@ -852,10 +845,8 @@ test "a show with too many bulbs for its frames isn't played" with scenarios {
   stderr = "lights: line 2: a show's frames times its bulbs can be at most 500,000,000. With "
     + "1,000,000 frames, that's 500 bulbs, spare ones included. Lower its length or fps, or use "
     + "fewer bulbs\n"
-  with_porch(() => {
-    expect run_command("{each("svg", "table", "power")} -", input: long_strand(501))
-      == CommandResult { exit_code: 1, stderr }
-  })
+  expect result_for(each("svg", "table", "power"), long_strand(501))
+    == CommandResult { exit_code: 1, stderr }
 }
 
 test "a show that's right at both limits is accepted" {
@@ -876,11 +867,8 @@ fn with_finale(times: Str) -> Text {
 
 test "an effect that starts as the show ends is a mistake" with scenarios {
   stderr = "lights: line 7: an effect has to start before the show ends, at 2 s\n"
-  with_porch(() => {
-    command = each("svg", "table", "power", "bulbs")
-    expect run_command("{command} -", input: with_finale("start=2 end=5"))
-      == CommandResult { exit_code: 1, stderr }
-  })
+  expect result_for(each("svg", "table", "power", "bulbs"), with_finale("start=2 end=5"))
+    == CommandResult { exit_code: 1, stderr }
 }
 
 test "an effect may end after the show, or fall between frames" with scenarios {
