@@ -145,3 +145,20 @@ test "bulbs are listed even if the floors don't fit" with scenarios {
   expect output_for("bulbs", rising_floors("0.1"))
     == "bulb,string,supply,along,x,y,z\n0,eaves,plug,2.000,2.000,2.000,0.000\n"
 }
+
+test "floors that don't fit are reported for their worst frame, and not their first"
+    with scenarios {
+  show = """
+    show length=2 fps=2 ease=0
+    supply plug watts=0.1
+    hook a at=0,2,0
+    hook b at=4,2,0
+    string eaves hooks=a,b supply=plug bulbs=1 watts=0.765 idle=0.01
+    glow candle color=#c80000 floor=40
+    glow ember color=#00c800 floor=25 priority=1 start=0.5 end=1.5
+    glow flash color=#0000c8 floor=50 priority=2 start=1 end=1.5
+    """
+  stderr = "lights: line 2: the bulbs on plug draw 0.24 W at 1.00 s, even with every effect down "
+    + "to its floor. Lower a floor, or use a larger supply\n"
+  expect result_for("table", show) == CommandResult { exit_code: 1, stderr }
+}

@@ -1,6 +1,6 @@
 // What `power` says.
 import server/scenarios { CommandResult, run_command }
-import ../main { output_for }
+import ../main { output_for, result_for }
 import ./shows { porch, two_supplies, with_porch }
 
 test "the power report says what's over, and what gives way" with scenarios {
@@ -58,4 +58,35 @@ test "an effect isn't reported as dimmed while its light is elsewhere" with scen
     """
   expect output_for("table", show).contains("\n1,1.000,0,eaves,36,70,255\n")
   expect output_for("power", show).contains("  wave isn't dimmed.\n  candle dims to 0%.\n")
+}
+
+// The file has a byte order mark and CR LF. The flash's priority is in a comment, so both dim
+// alike.
+test "a show with no show line, a buried bulb and an unused supply is reported" with scenarios {
+  show = """
+    \u{feff}# No show line.
+    supply plug watts=0.3
+    supply yard watts=5
+    hook a at=0,2,0
+    hook b at=4,2,0
+    string eaves hooks=a,b supply=plug bulbs=1 watts=0.765 sag=2.5
+    glow candle color=#c80000
+    glow flash color=#0000c8 start=5 end=6 #00ff00 priority=3
+
+    """.replace("\n", "\r\n")
+  stdout = """
+    1 bulb, 200 frames at 20 fps
+
+    Supply plug, limit 0.3 W
+      eaves has 1 bulb on 6.80 m of wire, and its lowest is 0.50 m below the ground.
+      The show asks for up to 0.4 W, at 5.00 s, and is over the limit on 20 frames.
+      After dimming it draws up to 0.3 W.
+      candle dims to 75%.
+      flash dims to 75%.
+
+    Supply yard, limit 5 W
+      The show draws up to 0 W, at 0.00 s, so nothing is dimmed.
+
+    """
+  expect result_for("power", show) == CommandResult { stdout }
 }

@@ -136,3 +136,19 @@ test "a file is kept if it begins as a show does, and is otherwise replaced" (
     }
   })
 }
+
+test "a show with a mistake in its first word is kept, however its path is spelled" with scenarios {
+  show = """
+    shwo length=1
+    supply plug watts=10
+    hook a at=0,2,0
+    hook b at=4,2,0
+    string eaves hooks=a,b supply=plug bulbs=1 watts=0.765
+
+    """
+  with_files([("porch.show", show)], () => {
+    expect run_command("bulbs porch.show -o ./porch.show")
+      == CommandResult { exit_code: 2, stderr: "lights: --out would overwrite the show\n" }
+    expect read_file("porch.show") == show
+  })
+}

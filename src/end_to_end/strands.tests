@@ -199,3 +199,16 @@ test "a strand's mistakes exit with 1" with scenarios {
   expect result_for("power", "supply plug watts=0.1\n{steps}\n{strand}{more}")
     == CommandResult { exit_code: 1, stderr: "lights: {message}\n" }
 }
+
+test "a string that a strand runs along can't have bulbs too" with scenarios {
+  show = """
+    supply plug watts=10
+    hook a at=0,2,0
+    hook b at=4,2,0
+    string eaves hooks=a,b supply=plug bulbs=3 watts=0.3
+    strand main along=eaves supply=plug bulbs=5 pitch=1 watts=0.3
+    """
+  stderr = "lights: line 4: 'eaves' is a stretch of the strand on line 5: it can't have its own "
+    + "supply=\n"
+  expect result_for("bulbs", show) == CommandResult { exit_code: 1, stderr }
+}
