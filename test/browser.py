@@ -28,11 +28,6 @@ onload = () => {
 """
 
 
-def run(command, show):
-    arguments = [os.environ["PROGRAM"], command, "-"]
-    return subprocess.run(arguments, input=show, check=True, capture_output=True, text=True).stdout
-
-
 def draw(pictures, areas):
     """Each picture has a list of areas, as (x, y, width, height). Returns the colors that are seen in
     each of those in the first frame, row by row."""

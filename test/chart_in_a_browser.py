@@ -4,7 +4,8 @@
 import random
 import xml.etree.ElementTree as xml
 
-from browser import draw, run
+from browser import draw
+from program import run
 
 WIDTH, STRIP, FOOTER = 1200, 72, 46  # A supply's strip is this high, and so is what's below them all.
 LEFT, PLOT_WIDTH = 200, 970

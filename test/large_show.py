@@ -3,9 +3,9 @@
 # alone: the order of the table, each supply's power, that the picture has the table's colors, and
 # that a floor is kept.
 import csv
-import os
-import subprocess
 import xml.etree.ElementTree as xml
+
+from program import run
 
 FRAMES, STRINGS, BULBS_EACH = 600, 12, 150
 LIMITS = [20_000, 60_000, 143_000]  # In milliwatts. The last is enough for full white.
@@ -33,15 +33,10 @@ def write_show(limits, floor):
         file.write("\n".join(lines))
 
 
-def run(command):
-    arguments = [os.environ["PROGRAM"], command, "large.show"]
-    return subprocess.run(arguments, check=True, capture_output=True, text=True).stdout
-
-
 def play(limits, floor=""):
     """Returns the colors by frame and bulb, having checked that the rows are in that order."""
     write_show(limits, floor)
-    rows = csv.reader(run("table").splitlines()[1:])
+    rows = csv.reader(run("table", file="large.show").splitlines()[1:])
     frames = [[] for _ in range(FRAMES)]
     for frame, colors in enumerate(frames):
         for bulb in range(STRINGS * BULBS_EACH):
@@ -68,13 +63,14 @@ for supply, needs_dimming in enumerate([True, True, False]):
     assert not any(is_over(colors, supply) for colors in dimmed)
 assert all(on_supply(a, 2) == on_supply(b, 2) for a, b in zip(undimmed, dimmed))
 
-circles = list(xml.fromstring(run("svg")).iter("{http://www.w3.org/2000/svg}circle"))
+picture = xml.fromstring(run("svg", file="large.show"))
+circles = list(picture.iter("{http://www.w3.org/2000/svg}circle"))
 assert len(circles) == STRINGS * BULBS_EACH
 for bulb, circle in enumerate(circles):
     assert circle[0].get("dur") == "20s"
     assert circle[0].get("values").split(";") == ["#" + colors[bulb].hex() for colors in dimmed]
 
-assert run("power").count("nothing is dimmed") == 1
+assert run("power", file="large.show").count("nothing is dimmed") == 1
 
 # The base's red is 77, and 40% of that is 30. Without a floor, some bulbs get less.
 floored = play(LIMITS, "floor=40")

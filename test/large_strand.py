@@ -1,9 +1,9 @@
 #!/usr/bin/env python3
 # Takes the longest strand through each command of the built program, $PROGRAM, and checks the rules
 # for strands from its output alone.
-import os
 import re
-import subprocess
+
+from program import run
 
 # The route is 400 m of eaves, a link of 100 m and 400 m of rail, and the bulbs are 1 mm apart.
 SHOW = """
@@ -19,14 +19,6 @@ strand main along=eaves,rail supply=plug set=250000 pitch=0.001 watts=0.3 idle=0
 glow snow color=white
 """
 BULBS, LIMIT, FULL, IDLE = 1_000_000, 50_000_000, 300, 10  # Power is in milliwatts.
-
-
-def run(command, show, exit_code=0):
-    arguments = [os.environ["PROGRAM"], command, "-"]
-    result = subprocess.run(arguments, input=show, capture_output=True, text=True)
-    assert result.returncode == exit_code, result.stderr
-    return result.stderr if exit_code else result.stdout
-
 
 places = run("bulbs", SHOW).splitlines()[1:]
 rows = run("table", SHOW).splitlines()[1:]

@@ -1,19 +1,10 @@
 #!/usr/bin/env python3
 # Gives the built program, $PROGRAM, the longest show that it plays, and some that are too large.
-import os
-import subprocess
+from program import run
 
 PORCH = "supply plug watts=1\nhook a at=0,2,0\nhook b at=4,2,0\n"
 CANDLE = "string eaves hooks=a,b supply=plug bulbs=1 watts=0.765\nglow candle color=white\n"
 STRAND = "string eaves hooks=a,b\nstrand main along=eaves supply=plug bulbs=1000000 pitch=1 watts=0.3\n"
-
-
-def run(command, show, exit_code=0):
-    arguments = [os.environ["PROGRAM"], command, "-"]
-    result = subprocess.run(arguments, input=show, capture_output=True, text=True)
-    assert result.returncode == exit_code, result.stderr
-    return result.stderr if exit_code else result.stdout
-
 
 longest = f"show length=1000 fps=1000 ease=0\n{PORCH}{CANDLE}"
 assert run("table", longest).endswith("\n999999,999.999,0,eaves,255,255,255\n")

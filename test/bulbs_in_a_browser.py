@@ -5,7 +5,8 @@ import csv
 import random
 import xml.etree.ElementTree as xml
 
-from browser import draw, run
+from browser import draw
+from program import run
 
 SHARED_HOOKS = """
 show length=1 fps=1
