@@ -170,8 +170,8 @@ fn check_gains(show: Show, frames: [Frame], at: Int, supply: Int, ease_frames: I
   }
 }
 
-// The rest is a slow model of floors, from the ticket's words. It has one of these for each of the
-// priorities 0, 1 and 2.
+// The rest is a slow model of floors, as "How it dims" in README.md describes them. It has one of
+// these for each of the priorities 0, 1 and 2.
 data Rank { light: List<Color>, level: Int = 10_000 }
 
 fn mixed(ranks: [Rank]) -> List<Color> {

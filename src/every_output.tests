@@ -1,4 +1,5 @@
 // These take odd shows all the way from their text to every output.
+import ./picture
 import ./playback { play }
 import ./reader { read_show }
 import ./report
@@ -47,7 +48,7 @@ fn outputs_of(text: Str) -> List<u8> {
   var output = report.describe(show, frames).into_bytes()
   tables.write_positions(show, piece => output.extend(piece))
   tables.write_colors(show, frames, piece => output.extend(piece))
-  write_svg(show, frames, piece => output.extend(piece))
+  picture.write_svg(show, frames, piece => output.extend(piece))
   output
 }
 
