@@ -12,7 +12,8 @@ fn ceilings_for(milliwatts: Int, priorities: [Str]) -> List<Gain> {
     string b hooks=left,right supply=other bulbs=1 watts=100
     {priorities.map(priority => "glow p{priority} color=#640000 priority={priority}").join("\n")}
     """)
-  find_ceilings(show, 0, layers.layers_at(show, 0), layers.floors_of(show))
+  (light, floors) = (layers.layers_at(show, 0), layers.floors_of(show))
+  Demand { show, supply: 0, layers: light, floors }.find_ceilings()
 }
 
 test "a frame that exactly fits isn't dimmed" {

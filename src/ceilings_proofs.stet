@@ -1,183 +1,133 @@
 // The lemmas behind the claims on `find_ceilings`, and those that `play` needs about them.
 part of ceilings
 
-proof fn full_gains_draw_all(show: Show, supply: Int, layers: [Layer], gains: [Gain]) {
-  require is_full(gains, layers.size)
-  claim blended_load(show, supply, layers, gains) == asked_load(show, supply, layers)
+proof fn full_gains_draw_all(demand: Demand, gains: [Gain]) {
+  require is_full(gains, demand.layers.size)
+  claim demand.blended_load(gains) == demand.asked_load()
 
-  prove every at in 0..show.bulbs.size {
-    blended_share(show, supply, layers, gains, at) == asked_share(show, supply, layers, at)
+  prove every at in 0..demand.show.bulbs.size {
+    demand.blended_share(gains, at) == demand.asked_share(at)
   } by {
-    full_gains_give_all(layers, gains, at, :red, layers.size)
-    full_gains_give_all(layers, gains, at, :green, layers.size)  // The same goes for green,
-    full_gains_give_all(layers, gains, at, :blue, layers.size)   // and for blue.
+    full_gains_give_all(demand.layers, gains, at, :red, demand.layers.size)
+
+    // The same goes for green,
+    full_gains_give_all(demand.layers, gains, at, :green, demand.layers.size)
+    full_gains_give_all(demand.layers, gains, at, :blue, demand.layers.size)  // and for blue.
   }
 }
 
-pub proof fn dark_gains_draw_idle(show: Show, supply: Int, layers: [Layer], gains: [Gain]) {
-  require gains.size == layers.size
-  require every tier in 0..gains.size {
-    gains[tier] == 0 or not gives_light(show, supply, layers, tier)
-  }
+pub proof fn dark_gains_draw_idle(demand: Demand, gains: [Gain]) {
+  require gains.size == demand.layers.size
+  require every tier in 0..gains.size { gains[tier] == 0 or not demand.gives_light(tier) }
 
-  claim blended_load(show, supply, layers, gains) == dark_load(show, supply)
+  claim demand.blended_load(gains) == dark_load(demand.show, demand.supply)
 
-  prove every at in 0..show.bulbs.size {
-    blended_share(show, supply, layers, gains, at) == power.share(show, supply, at, 0)
+  prove every at in 0..demand.show.bulbs.size {
+    demand.blended_share(gains, at) == power.share(demand.show, demand.supply, at, 0)
   } by {
-    if show.bulbs[at].supply == supply {
-      dark_gains_give_nothing(layers, gains, at, :red, layers.size)    // Red gets no light.
-      dark_gains_give_nothing(layers, gains, at, :green, layers.size)  // The same goes for green,
-      dark_gains_give_nothing(layers, gains, at, :blue, layers.size)   // and for blue.
+    if demand.show.bulbs[at].supply == demand.supply {
+      // Red gets no light.
+      dark_gains_give_nothing(demand.layers, gains, at, :red, demand.layers.size)
+
+      // The same goes for green,
+      dark_gains_give_nothing(demand.layers, gains, at, :green, demand.layers.size)
+      dark_gains_give_nothing(demand.layers, gains, at, :blue, demand.layers.size)  // and for blue.
     }
   }
 }
 
 // This is why easing, which only lowers gains, can't overload a supply. The gain of a tier that
 // gives no light doesn't matter.
-pub proof fn lower_gains_draw_less(
-  show: Show,
-  supply: Int,
-  layers: [Layer],
-  low: [Gain],
-  high: [Gain],
-) {
-  require low.size == layers.size, high.size == layers.size
-  require every tier in 0..layers.size {
-    low[tier] <= high[tier] or not gives_light(show, supply, layers, tier)
+pub proof fn lower_gains_draw_less(demand: Demand, low: [Gain], high: [Gain]) {
+  require low.size == demand.layers.size, high.size == demand.layers.size
+  require every tier in 0..demand.layers.size {
+    low[tier] <= high[tier] or not demand.gives_light(tier)
   }
 
-  claim blended_load(show, supply, layers, low) <= blended_load(show, supply, layers, high)
+  claim demand.blended_load(low) <= demand.blended_load(high)
 
-  prove every at in 0..show.bulbs.size {
-    blended_share(show, supply, layers, low, at) <= blended_share(show, supply, layers, high, at)
+  prove every at in 0..demand.show.bulbs.size {
+    demand.blended_share(low, at) <= demand.blended_share(high, at)
   } by {
-    if show.bulbs[at].supply == supply {
-      lower_gains_give_less(layers, low, high, at, :red, layers.size)
-      lower_gains_give_less(layers, low, high, at, :green, layers.size)
-      lower_gains_give_less(layers, low, high, at, :blue, layers.size)
+    if demand.show.bulbs[at].supply == demand.supply {
+      lower_gains_give_less(demand.layers, low, high, at, :red, demand.layers.size)
+      lower_gains_give_less(demand.layers, low, high, at, :green, demand.layers.size)
+      lower_gains_give_less(demand.layers, low, high, at, :blue, demand.layers.size)
     }
   }
 }
 
-proof fn overload_forces(
-  show: Show,
-  supply: Int,
-  layers: [Layer],
-  floors: [Gain],
-  gains: [Gain],
-  tier: Int,
-  gain: Gain,
-) {
-  require gains.size == layers.size, floors.size == layers.size, 0 <= tier < layers.size
-  require floors[tier] <= gain, gains[tier] <= gain + 1
-  require gives_light(show, supply, layers, tier), not is_safe(show, supply, layers, gains)
+proof fn overload_forces(demand: Demand, gains: [Gain], tier: Int, gain: Gain) {
+  require gains.size == demand.layers.size,
+    demand.floors.size == demand.layers.size,
+    0 <= tier < demand.layers.size
+  require demand.floors[tier] <= gain, gains[tier] <= gain + 1
+  require demand.gives_light(tier), not demand.is_safe(gains)
   require every lower in 0..tier {
-    gains[lower] == floors[lower] or not gives_light(show, supply, layers, lower)
+    gains[lower] == demand.floors[lower] or not demand.gives_light(lower)
   }
 
-  claim gain == full_gain or is_forced(show, supply, layers, floors, tier, gain)
+  claim gain == full_gain or demand.is_forced(tier, gain)
 
   if gain < full_gain {
-    lower_gains_draw_less(show, supply, layers, gains, giving_way(floors, tier, gain + 1))
+    lower_gains_draw_less(demand, gains, giving_way(demand.floors, tier, gain + 1))
   }
 }
 
 // Gains that fit, and give way in order and only where they're forced to, are the allowances.
-proof fn best_is_allowance(
-  show: Show,
-  supply: Int,
-  layers: [Layer],
-  floors: [Gain],
-  gains: [Gain],
-) {
-  require gains.size == layers.size,
-    floors.size == layers.size,
-    is_safe(show, supply, layers, gains)
+proof fn best_is_allowance(demand: Demand, gains: [Gain]) {
+  require gains.size == demand.layers.size,
+    demand.floors.size == demand.layers.size,
+    demand.is_safe(gains)
   require every tier in 0..gains.size {
-    gains[tier] == full_gain or is_forced(show, supply, layers, floors, tier, gains[tier])
+    gains[tier] == full_gain or demand.is_forced(tier, gains[tier])
   }
 
   require every tier in 0..gains.size, lower in 0..tier {
-    if gains[tier] < full_gain and gives_light(show, supply, layers, lower) {
-      gains[lower] == floors[lower]
+    if gains[tier] < full_gain and demand.gives_light(lower) {
+      gains[lower] == demand.floors[lower]
     }
   }
 
-  claim every tier in 0..gains.size { gains[tier] == allowance(show, supply, layers, floors, tier) }
+  claim every tier in 0..gains.size { gains[tier] == demand.allowance(tier) }
 
-  prove every tier in 0..gains.size {
-    gains[tier] == allowance(show, supply, layers, floors, tier)
-  } by {
-    if gains[tier] < full_gain {
-      forced_is_over_allowance(show, supply, layers, floors, tier, gains[tier])
-    }
+  prove every tier in 0..gains.size { gains[tier] == demand.allowance(tier) } by {
+    if gains[tier] < full_gain { forced_is_over_allowance(demand, tier, gains[tier]) }
 
-    if gains[tier] > floors[tier] and gives_light(show, supply, layers, tier) {
-      lower_gains_draw_less(show, supply, layers, giving_way(floors, tier, gains[tier]), gains)
+    if gains[tier] > demand.floors[tier] and demand.gives_light(tier) {
+      lower_gains_draw_less(demand, giving_way(demand.floors, tier, gains[tier]), gains)
     }
   }
 }
 
-pub proof fn forced_is_over_allowance(
-  show: Show,
-  supply: Int,
-  layers: [Layer],
-  floors: [Gain],
-  tier: Int,
-  gain: Gain,
-) {
-  require floors.size == layers.size, is_forced(show, supply, layers, floors, tier, gain)
-  claim allowance(show, supply, layers, floors, tier) <= gain
+pub proof fn forced_is_over_allowance(demand: Demand, tier: Int, gain: Gain) {
+  require demand.floors.size == demand.layers.size, demand.is_forced(tier, gain)
+  claim demand.allowance(tier) <= gain
 
-  most = allowance(show, supply, layers, floors, tier)
+  most = demand.allowance(tier)
   if most > gain {
     lower_gains_draw_less(
-      show,
-      supply,
-      layers,
-      giving_way(floors, tier, gain + 1),
-      giving_way(floors, tier, most),
+      demand,
+      giving_way(demand.floors, tier, gain + 1),
+      giving_way(demand.floors, tier, most),
     )
   }
 }
 
-pub proof fn allowance_is_forced(
-  show: Show,
-  supply: Int,
-  layers: [Layer],
-  floors: [Gain],
-  tier: Int,
-  gain: Gain,
-) {
-  require 0 <= tier < floors.size, allowance(show, supply, layers, floors, tier) <= gain < full_gain
-  claim is_forced(show, supply, layers, floors, tier, gain)
+pub proof fn allowance_is_forced(demand: Demand, tier: Int, gain: Gain) {
+  require 0 <= tier < demand.floors.size, demand.allowance(tier) <= gain < full_gain
+  claim demand.is_forced(tier, gain)
 }
 
 // If a tier has to give way at all, a less important one has no room above its floor.
-pub proof fn lower_tiers_reach_floors(
-  show: Show,
-  supply: Int,
-  layers: [Layer],
-  floors: [Gain],
-  tier: Int,
-  lower: Int,
-) {
-  require floors.size == layers.size, 0 <= lower < tier < layers.size
-  require allowance(show, supply, layers, floors, tier) < full_gain
-  require gives_light(show, supply, layers, lower)
-  claim allowance(show, supply, layers, floors, lower) == floors[lower]
+pub proof fn lower_tiers_reach_floors(demand: Demand, tier: Int, lower: Int) {
+  require demand.floors.size == demand.layers.size, 0 <= lower < tier < demand.layers.size
+  require demand.allowance(tier) < full_gain
+  require demand.gives_light(lower)
+  claim demand.allowance(lower) == demand.floors[lower]
 
-  overload_forces(
-    show,
-    supply,
-    layers,
-    floors,
-    giving_way(floors, tier, full_gain),
-    lower,
-    floors[lower],
-  )
-  if floors[lower] < full_gain {
-    forced_is_over_allowance(show, supply, layers, floors, lower, floors[lower])
+  overload_forces(demand, giving_way(demand.floors, tier, full_gain), lower, demand.floors[lower])
+  if demand.floors[lower] < full_gain {
+    forced_is_over_allowance(demand, lower, demand.floors[lower])
   }
 }

@@ -1,7 +1,7 @@
 // Plays a whole show, dimmed to fit its supplies.
 import ./ceilings {
-  allowance, is_forced, lower_tiers_reach_floors, allowance_is_forced, asked_load, blended_load,
-  find_ceilings, gives_light, is_safe, is_within, lower_gains_draw_less, dark_gains_draw_idle,
+  Demand, allowance_is_forced, dark_gains_draw_idle, lower_gains_draw_less,
+  lower_tiers_reach_floors,
 }
 import ./color { Color }
 import ./easing {
@@ -68,7 +68,7 @@ pub fn play(show: Show) -> List<Frame> {
   claim if succeeds {
     every supply in 0..show.supplies.size {
       if every frame in 0..show.timing.frames {
-        asked_load(show, supply, layers_at(show, frame)) <= 765 * show.supplies[supply].limit
+        demand_at(show, supply, frame).asked_load() <= 765 * show.supplies[supply].limit
       } {
         every frame in 0..show.timing.frames, bulb in 0..show.bulbs.size {
           if show.bulbs[bulb].supply == supply {
@@ -85,7 +85,7 @@ pub fn play(show: Show) -> List<Frame> {
       every frame in 0..result.size {
         result[frame].gains[supply][tier] == full_gain or any other in 0..result.size {
           frames_apart(frame, other, result.size) < show.timing.ease_frames
-            and lights_overload(show, supply, layers_at(show, other), tier)
+            and lights_overload(demand_at(show, supply, other), tier)
         }
       }
     }
@@ -99,8 +99,7 @@ pub fn play(show: Show) -> List<Frame> {
       every frame in 0..result.size {
         any other in 0..result.size {
           result[frame].gains[supply][tier]
-            >= allowance(show, supply, layers_at(show, other), floors_of(show), tier)
-              + ramp(show, frame, other)
+            >= demand_at(show, supply, other).allowance(tier) + ramp(show, frame, other)
         }
       }
     }
@@ -110,8 +109,7 @@ pub fn play(show: Show) -> List<Frame> {
   claim if succeeds {
     every supply in 0..show.supplies.size, tier in 0..priorities(show).size {
       every frame in 0..result.size {
-        result[frame].gains[supply][tier]
-          <= allowance(show, supply, layers_at(show, frame), floors_of(show), tier)
+        result[frame].gains[supply][tier] <= demand_at(show, supply, frame).allowance(tier)
       }
     }
   }
@@ -178,7 +176,7 @@ pub fn play(show: Show) -> List<Frame> {
   // Without this step, the claim on overloads needs the prover's longer search.
   prove every supply in 0..show.supplies.size, tier in 0..tiers, frame in 0..frames.size {
     limits[frame][supply][tier] == full_gain
-      or lights_overload(show, supply, layers_at(show, frame), tier)
+      or lights_overload(demand_at(show, supply, frame), tier)
   }
 
   // A gain is on the ramp from some frame's ceiling, which is that frame's allowance.
@@ -186,8 +184,7 @@ pub fn play(show: Show) -> List<Frame> {
     every frame in 0..frames.size {
       any other in 0..frames.size {
         frames[frame].gains[supply][tier]
-          >= allowance(show, supply, layers_at(show, other), floors_of(show), tier)
-            + ramp(show, frame, other)
+          >= demand_at(show, supply, other).allowance(tier) + ramp(show, frame, other)
       }
     }
   } by {
@@ -200,9 +197,7 @@ pub fn play(show: Show) -> List<Frame> {
     load(show, supply, frames[frame].colors) <= 765 * show.supplies[supply].limit
   } by {
     lower_gains_draw_less(
-      show,
-      supply,
-      layers_at(show, frame),
+      demand_at(show, supply, frame),
       plan[frame][supply],
       limits[frame][supply],
     )
@@ -216,7 +211,10 @@ fn ceilings_of(show: Show, layers: [Layer], floors: [Gain]) -> Gains {
   claim succeeds == floors_fit(show, layers, floors)
   claim if succeeds { are_ceilings(show, layers, floors, result) }
 
-  List.filled_by(show.supplies.size, supply => find_ceilings(show, supply, layers, floors))
+  List.filled_by(
+    show.supplies.size,
+    supply => Demand { show, supply, layers, floors }.find_ceilings(),
+  )
 }
 
 // Eases each tier of each supply by itself.
@@ -286,28 +284,30 @@ proof fn called_for_by_ramp(show: Show, ceilings: [Gain], frame: Int, gain: Gain
   claim any other in 0..ceilings.size { gain >= ceilings[other] + ramp(show, frame, other) }
 }
 
-spec fn lights_overload(show: Show, supply: Int, layers: [Layer], tier: Int) -> Bool {
+spec fn demand_at(show: Show, supply: Size, frame: Size) -> Demand {
+  Demand { show, supply, layers: layers_at(show, frame), floors: floors_of(show) }
+}
+
+spec fn lights_overload(demand: Demand, tier: Int) -> Bool {
   opaque
 
-  asked = asked_load(show, supply, layers)
-  not is_within(show, supply, asked) and gives_light(show, supply, layers, tier)
+  demand.is_overloaded() and demand.gives_light(tier)
 }
 
 spec fn floors_fit(show: Show, layers: [Layer], floors: [Gain]) -> Bool {
-  every supply in 0..show.supplies.size { is_safe(show, supply, layers, floors) }
+  every supply in 0..show.supplies.size { Demand { show, supply, layers, floors }.is_safe(floors) }
 }
 
 spec fn are_ceilings(show: Show, layers: [Layer], floors: [Gain], gains: Gains) -> Bool {
   gains.size == show.supplies.size and every supply in 0..gains.size {
+    demand = Demand { show, supply, layers, floors }
     gains[supply].size == layers.size
-      and is_safe(show, supply, layers, gains[supply])
+      and demand.is_safe(gains[supply])
       and every tier in 0..layers.size {
-        gains[supply][tier] == allowance(show, supply, layers, floors, tier)
-          and if gains[supply][tier] < full_gain { lights_overload(show, supply, layers, tier) }
+        gains[supply][tier] == demand.allowance(tier)
+          and if gains[supply][tier] < full_gain { lights_overload(demand, tier) }
       }
-      and if is_within(show, supply, asked_load(show, supply, layers)) {
-        is_full(gains[supply], layers.size)
-      }
+      and (demand.is_overloaded() or is_full(gains[supply], layers.size))
   }
 }
 
@@ -318,7 +318,8 @@ spec fn is_rendered(show: Show, layers: [Layer], gains: Gains, colors: [Color]) 
       supply < gains.size and is_blend(colors[bulb], layers, gains[supply], bulb)
     }
     and every supply in 0..gains.size {
-      load(show, supply, colors) == blended_load(show, supply, layers, gains[supply])
+      load(show, supply, colors)
+          == Demand { show, supply, layers, floors: floors_of(show) }.blended_load(gains[supply])
         and every bulb in 0..colors.size {
           if show.bulbs[bulb].supply == supply and is_full(gains[supply], layers.size) {
             is_as_asked(colors[bulb], layers, bulb)

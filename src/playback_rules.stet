@@ -79,9 +79,11 @@ pub proof fn no_floors_always_fit(show: Show, frame: Size) {
     floors_fit(show, layers, floors)
   }
 
-  if layers_at(show, frame) returns layers and floors_of(show) returns floors {
-    prove every supply in 0..show.supplies.size { is_safe(show, supply, layers, floors) } by {
-      dark_gains_draw_idle(show, supply, layers, floors)
+  if layers_at(show, frame) returns _ and floors_of(show) returns floors {
+    prove every supply in 0..show.supplies.size {
+      demand_at(show, supply, frame).is_safe(floors)
+    } by {
+      dark_gains_draw_idle(demand_at(show, supply, frame), floors)
     }
   }
 }
@@ -93,47 +95,30 @@ pub proof fn less_important_give_way_first(show: Show, supply: Size, tier: Size,
   claim if play(show) returns frames and tier < priorities(show).size {
     gains = frames[frame].gains[supply]
     gains[tier] == full_gain or any other in 0..frames.size {
-      is_cause(
-        show,
-        supply,
-        floors_of(show),
-        tier,
-        gains,
-        ramp(show, frame, other),
-        layers_at(show, other),
-        frames[other].gains[supply],
-      )
+      (demand, there) = (demand_at(show, supply, other), frames[other].gains[supply])
+      is_cause(demand, tier, gains, ramp(show, frame, other), there)
     }
   }
 
   if play(show) returns frames and tier < priorities(show).size {
     gains = frames[frame].gains[supply]
     prove every other in 0..frames.size {
-      (layers, rise) = (layers_at(show, other), ramp(show, frame, other))
-      if allowance(show, supply, layers, floors_of(show), tier) + rise <= gains[tier] < full_gain {
-        is_cause(
-          show,
-          supply,
-          floors_of(show),
-          tier,
-          gains,
-          ramp(show, frame, other),
-          layers_at(show, other),
-          frames[other].gains[supply],
-        )
+      (demand, rise) = (demand_at(show, supply, other), ramp(show, frame, other))
+      if demand.allowance(tier) + rise <= gains[tier] < full_gain {
+        is_cause(demand, tier, gains, rise, frames[other].gains[supply])
       }
     } by {
-      (layers, rise) = (layers_at(show, other), ramp(show, frame, other))
-      if allowance(show, supply, layers, floors_of(show), tier) + rise <= gains[tier] < full_gain {
+      (demand, rise) = (demand_at(show, supply, other), ramp(show, frame, other))
+      if demand.allowance(tier) + rise <= gains[tier] < full_gain {
         // What's left of the gain, without the ramp, is at least what that frame allows.
-        allowance_is_forced(show, supply, layers, floors_of(show), tier, gains[tier] - rise)
+        allowance_is_forced(demand, tier, gains[tier] - rise)
         prove every lower in 0..tier {
-          if gives_light(show, supply, layers, lower) {
-            frames[other].gains[supply][lower] == floors_of(show)[lower]
-              and gains[lower] <= floors_of(show)[lower] + rise
+          if demand.gives_light(lower) {
+            frames[other].gains[supply][lower] == demand.floors[lower]
+              and gains[lower] <= demand.floors[lower] + rise
           }
         } by {
-          lower_tiers_reach_floors(show, supply, layers, floors_of(show), tier, lower)
+          lower_tiers_reach_floors(demand, tier, lower)
           stays_on_ramp(show, frames, supply, lower, frame, other)
         }
       }
@@ -141,26 +126,18 @@ pub proof fn less_important_give_way_first(show: Show, supply: Size, tier: Size,
   }
 }
 
-// Whether the frame that has these layers is a good reason for a tier's gain `here`, where a ramp
-// from that frame has risen by `rise`. The tier lights that frame, and one level more would
-// overload it even with all less important tiers at their floors. Those that light it are at their
-// floors `there`, and no higher `here` than the ramp from that.
-spec fn is_cause(
-  show: Show,
-  supply: Int,
-  floors: [Gain],
-  tier: Size,
-  here: [Gain],
-  rise: Int,
-  layers: [Layer],
-  there: [Gain],
-) -> Bool {
+// Whether one frame's demand is a good reason for a tier's gain `here`, where a ramp from that
+// frame has risen by `rise`. The tier lights that frame, and one level more would overload it even
+// with all less important tiers at their floors. Those that light it are at their floors `there`,
+// and no higher `here` than the ramp from that.
+spec fn is_cause(demand: Demand, tier: Size, here: [Gain], rise: Int, there: [Gain]) -> Bool {
+  floors = demand.floors
   tier < here.size
     and tier < there.size
     and tier < floors.size
-    and is_forced(show, supply, layers, floors, tier, here[tier] - rise)
+    and demand.is_forced(tier, here[tier] - rise)
     and every lower in 0..tier {
-      if gives_light(show, supply, layers, lower) {
+      if demand.gives_light(lower) {
         there[lower] == floors[lower]
           and here[lower] <= floors[lower] + rise
           and (floors[lower] > 0 or here[lower] <= here[tier])
