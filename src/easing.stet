@@ -1,7 +1,15 @@
 // Turns the ceilings of single frames into gains that change gradually.
 import ./layers { Gain, full_gain }
+import ./show { Count }
 
 pub type Step = Gain where it >= 1
+
+// Returns the step that goes from full to dark in this many frames, or a little sooner.
+pub fn step_for(ease_frames: Count) -> Step {
+  claim result == ramp_step(ease_frames)
+
+  full_gain.ceil_div(ease_frames)
+}
 
 // Returns the highest gains that stay under the ceilings and change by at most `step` from one
 // frame to the next. A show plays in a loop, so its first frame follows its last.
@@ -54,7 +62,10 @@ pub fn ease(ceilings: [Gain], step: Step) -> List<Gain> {
   })
 }
 
-// The rest is for claims. This counts the shorter way round the loop.
+// The rest is for claims. This is one frame's share of `ease`, rounded up to a whole level.
+pub spec fn ramp_step(ease_frames: Count) -> Int { full_gain.ceil_div(ease_frames) }
+
+// This counts the shorter way round the loop.
 pub spec fn frames_apart(frame: Int, other: Int, frames: Int) -> Int {
   min((frame - other).abs(), frames - (frame - other).abs())
 }
@@ -72,9 +83,9 @@ pub spec fn is_called_for(ceilings: [Gain], step: Int, at: Int, gain: Int) -> Bo
   }
 }
 
-pub proof fn ramps_are_short(ceilings: [Gain], ease_frames: Int, at: Int, gain: Gain) {
-  require ease_frames >= 1, 0 <= at < ceilings.size
-  require is_called_for(ceilings, full_gain.ceil_div(ease_frames), at, gain)
+pub proof fn ramps_are_short(ceilings: [Gain], ease_frames: Count, at: Int, gain: Gain) {
+  require 0 <= at < ceilings.size
+  require is_called_for(ceilings, ramp_step(ease_frames), at, gain)
   claim gain == full_gain or any other in 0..ceilings.size {
     frames_apart(at, other, ceilings.size) < ease_frames and ceilings[other] < full_gain
   }

@@ -5,7 +5,8 @@ import ./ceilings {
 }
 import ./color { Color }
 import ./easing {
-  ease, frame_before, frames_apart, is_called_for, ramps_are_short, ramps_are_gradual,
+  ease, frame_before, frames_apart, is_called_for, ramps_are_short, ramps_are_gradual, ramp_step,
+  step_for,
 }
 import ./effects { light_from }
 import ./layers {
@@ -125,7 +126,7 @@ pub fn play(show: Show) -> List<Frame> {
   claim if succeeds {
     every frame in 0..result.size, supply in 0..show.supplies.size {
       before = result[frame_before(frame, result.size)]
-      step = full_gain.ceil_div(show.timing.ease_frames)
+      step = ramp_step(show.timing.ease_frames)
       is_near(result[frame].gains[supply], before.gains[supply], step)
     }
   }
@@ -140,12 +141,8 @@ pub fn play(show: Show) -> List<Frame> {
     limits.push(ceilings_of(show, layers_at(show, frame), floors))
   }
 
-  plan = ease_all(
-    limits,
-    show.supplies.size,
-    priorities(show).size,
-    full_gain.ceil_div(show.timing.ease_frames),
-  )
+  plan =
+    ease_all(limits, show.supplies.size, priorities(show).size, step_for(show.timing.ease_frames))
   spec tiers = priorities(show).size
   prove every supply in 0..show.supplies.size, tier in 0..tiers, frame in 0..plan.size {
     plan[frame][supply][tier] == full_gain or any other in 0..plan.size {
@@ -275,12 +272,12 @@ spec fn ramp(show: Show, frame: Int, other: Int) -> Int {
 
   claim if 0 <= frame < show.timing.frames and 0 <= other < show.timing.frames { result >= 0 }
 
-  full_gain.ceil_div(show.timing.ease_frames) * frames_apart(frame, other, show.timing.frames)
+  ramp_step(show.timing.ease_frames) * frames_apart(frame, other, show.timing.frames)
 }
 
 proof fn called_for_by_ramp(show: Show, ceilings: [Gain], frame: Int, gain: Gain) {
   require ceilings.size == show.timing.frames
-  require is_called_for(ceilings, full_gain.ceil_div(show.timing.ease_frames), frame, gain)
+  require is_called_for(ceilings, ramp_step(show.timing.ease_frames), frame, gain)
   claim any other in 0..ceilings.size { gain >= ceilings[other] + ramp(show, frame, other) }
 }
 

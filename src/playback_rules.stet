@@ -9,7 +9,7 @@ pub proof fn colors_never_jump(show: Show, frame: Size, bulb: Size, led: color.L
     before = frames[frame_before(frame, frames.size)]
     unchanged = blended(layers, before.gains[show.bulbs[bulb].supply], bulb, led)
     change = color.value_of(frames[frame].colors[bulb], led) - unchanged
-    step = full_gain.ceil_div(show.timing.ease_frames)
+    step = ramp_step(show.timing.ease_frames)
     (change.abs() - 1) * full_gain < step * total(layers, bulb, led, layers.size)
   }
 
@@ -17,7 +17,7 @@ pub proof fn colors_never_jump(show: Show, frame: Size, bulb: Size, led: color.L
     supply = show.bulbs[bulb].supply
     now = frames[frame].gains[supply]
     before = frames[frame_before(frame, frames.size)].gains[supply]
-    step = full_gain.ceil_div(show.timing.ease_frames)
+    step = ramp_step(show.timing.ease_frames)
     near_gains_give_near(layers, now, before, step, bulb, led, layers.size)
     near_gains_give_near(layers, before, now, step, bulb, led, layers.size)
   }
@@ -153,12 +153,12 @@ proof fn stays_on_ramp(show: Show, frames: [Frame], supply: Size, tier: Size, at
 
   require every frame in 0..frames.size {
     before = frames[frame_before(frame, frames.size)]
-    step = full_gain.ceil_div(show.timing.ease_frames)
+    step = ramp_step(show.timing.ease_frames)
     is_near(frames[frame].gains[supply], before.gains[supply], step)
   }
 
   claim frames[at].gains[supply][tier] <= frames[other].gains[supply][tier] + ramp(show, at, other)
 
-  step = full_gain.ceil_div(show.timing.ease_frames)
+  step = ramp_step(show.timing.ease_frames)
   ramps_are_gradual(frames.map(frame => frame.gains[supply][tier]), step, at, other)
 }
