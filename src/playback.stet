@@ -106,17 +106,26 @@ fn track_of(by_frame: [Gains], supply: Size, tier: Size) -> List<Gain> {
 }
 
 // Lets each frame's light through by that frame's gains.
-fn render(show: Show, plan: [Gains]) -> List<Frame> {
-  claim result.size == plan.size
-  claim every frame in 0..plan.size {
-    result[frame].gains == plan[frame] and is_rendered(show, layers_at(show, frame), result[frame])
+fn render(show: Show, take plan: List<Gains>) -> List<Frame> {
+  claim result.size == (old plan).size
+  claim every frame, gains in old plan {
+    result[frame].gains == gains and is_rendered(show, layers_at(show, frame), result[frame])
   }
 
-  List.filled_by(plan.size, frame => {
-    (layers, gains) = (layers_at(show, frame), plan[frame])
+  var frames = List<Frame>()
+  for frame, gains in take plan {
+    invariant frames.size == frame
+    invariant every done in 0..frame {
+      frames[done].gains == (old plan)[done]
+        and is_rendered(show, layers_at(show, done), frames[done])
+    }
+
+    layers = layers_at(show, frame)
     colors = List.filled_by(show.bulbs.size, at => blend(layers, gains[show.bulbs[at].supply], at))
-    Frame { colors, gains }
-  })
+    frames.push(Frame { colors, gains })
+  }
+
+  frames
 }
 
 // The rest is for claims.
