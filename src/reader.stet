@@ -14,8 +14,9 @@ import ./wire { Point, TooShort, Wire }
 
 part reader_effects, reader_strands
 
-// Each kind refers only to those of earlier passes, so a file can list things in any order.
-type Pass = parts | lights | effects
+// Each kind refers only to those of earlier passes, so a file can list things in any order. The
+// stretches are the strings and spirals that a strand runs along.
+type Pass = parts | stretches | lights | effects
 
 table Kind | pass: Pass {
   show     | :parts
@@ -71,7 +72,9 @@ type Reader {
   supplies: Names<Size> = Names { kind: "supply" },
   hooks: Names<Point> = Names { kind: "hook" },
   trunks: Names<Trunk> = Names { kind: "trunk" },
-  stretches: Names<StretchLine> = Names { kind: "string" },    // Just those of strands.
+  // For each stretch, the line of the strand that's along it.
+  strand_lines: Map<Text, Int> = Map(),
+  stretches: Names<Shape> = Names { kind: "string" },
   strings: Names<List<StretchId>> = Names { kind: "string" },  // All that on= can name.
   effects: Names<Size> = Names { kind: "effect" },
   show_line: Int? = none,
@@ -100,7 +103,8 @@ pub fn read_show(text: Str, purpose: Purpose = :play) -> Show {
 
   var reader = Reader { purpose }
   reader.read_pass(:parts, lines)
-  reader.read_stretches(lines)
+  reader.strand_lines = find_stretches(lines)
+  reader.read_pass(:stretches, lines)
   reader.read_pass(:lights, lines)
   reader.read_pass(:effects, lines)
   if reader.show.strings.is_empty() {
@@ -129,7 +133,11 @@ fn Reader.read_pass(edit self, pass: Pass, lines: [Statement]) {
       == before + if pass is :lights { wiring_order(lines[..at]) } else { [] }
 
     kind = kind_of(statement)
-    if kind.pass == pass { @add(kind, statement) }
+    match (pass, @strand_line_for(kind, statement)) {
+      (:stretches, some(_)) => @add_stretch(statement)
+      (:lights, some(strand_line)) => refuse_bulbs(statement, strand_line)
+      else => if kind.pass == pass { @add(kind, statement) }
+    }
 
     // This can't wait for the last line, since the bulbs alone could use up the memory.
     if @purpose is :play { @check_size() }
@@ -341,11 +349,6 @@ fn Reader.spiral_shape(self, statement: Statement) -> Shape {
 }
 
 fn Reader.add_string(edit self, statement: Statement) {
-  if statement.label is some(name) and @stretches.things.get(name) is some(stretch) {
-    refuse_bulbs(statement, stretch.strand_line)
-    return
-  }
-
   shape = @read_shape(statement)
   @strings.define(statement, [StretchId { string: @show.strings.size, stretch: 0 }])
   supply = @supplies.find(statement, statement.text("supply"))

@@ -255,6 +255,15 @@ test "a stretch can't have bulbs of its own" {
     == "'c' is a stretch of the strand on line 7: it can't have its own {key}="
 }
 
+test "a mistake in a stretch's shape comes first, and one in its bulbs waits its turn" {
+  (stretch, message) = each(
+    ("string c hooks=left", "a string needs at least two hooks"),
+    ("string c hooks=left,right bulbs=3", "string needs supply="),
+  )
+  lines = "string d hooks=left,right\n{strand_line},c bulbs=3 pitch=1\n{stretch}"
+  expect mistake_in("{two_stretches}\n{lines}") == message
+}
+
 test "the fewest sets are bought that leave no bulb missing" {
   (settings, bulbs) = each(
     ("set=13 pitch=1", 13),

@@ -1,21 +1,9 @@
 // Reads the lines that describe strands, and the strings and spirals that they run along.
 part of reader
 
-data StretchLine { shape: Shape, strand_line: Int }
-
-// This comes before any bulbs are hung. So a misspelled stretch is what's reported, and not the
-// string that it leaves without bulbs.
-fn Reader.read_stretches(edit self, lines: [Statement]) {
-  strand_lines = find_stretches(lines)
-  for statement in lines {
-    if kind_of(statement) is not :string | :spiral { continue }
-    if statement.label is some(name) and strand_lines.get(name) is some(strand_line) {
-      @stretches.define(statement, StretchLine { shape: @read_shape(statement), strand_line })
-    }
-  }
-}
-
-// Returns each stretch's name, with the line of the one strand that runs along it.
+// Returns each stretch's name, with the line of the one strand that runs along it. This comes
+// before any bulbs are hung. So a misspelled stretch is what's reported, and not the string that it
+// leaves without bulbs.
 fn find_stretches(lines: [Statement]) -> Map<Text, Int> {
   var shapes = Set<Text>(), strands = Names<Statement> { kind: "strand" }
   for statement in lines {
@@ -52,6 +40,17 @@ fn find_stretches(lines: [Statement]) -> Map<Text, Int> {
   strand_lines
 }
 
+// If this line is a stretch, returns the line of its strand.
+fn Reader.strand_line_for(self, kind: Kind, statement: Statement) -> Int? {
+  if kind is not :string | :spiral { return none }
+  @strand_lines.get(try statement.label)
+}
+
+fn Reader.add_stretch(edit self, statement: Statement) {
+  @stretches.define(statement, @read_shape(statement))
+}
+
+// This waits for the pass that reads the other lines' bulbs, so that those mistakes come in order.
 fn refuse_bulbs(stretch: Statement, strand_line: Int) {
   for key in bulb_keys {
     if stretch.has(key) {
@@ -63,7 +62,7 @@ fn refuse_bulbs(stretch: Statement, strand_line: Int) {
 
 fn Reader.add_strand(edit self, statement: Statement) {
   statement.allow_only(["along", "pitch", "lead", "set"] + bulb_keys)
-  route = Route(statement.list("along").map(name => @stretches.find(statement, name).shape))
+  route = Route(statement.list("along").map(name => @stretches.find(statement, name)))
   strand = read_strand(statement, route)
   supply = @supplies.find(statement, statement.text("supply"))
   bulb_count = count_bulbs(statement, strand, route)
