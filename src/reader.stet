@@ -51,7 +51,10 @@ const bulb_keys: [Str] = ["supply", "bulbs", "watts", "idle"]
 type Names<T> { kind: Text, things: Map<Text, T> = Map() }
 
 fn Names.define(edit self, statement: Statement, take thing: T) {
-  name = statement.name()
+  @define_as(statement.name(), statement, thing)
+}
+
+fn Names.define_as(edit self, name: Str, statement: Statement, take thing: T) {
   if @things.has(name) {
     fail statement.mistake("there's already one {@kind} named '{name}'")
   }
@@ -75,7 +78,9 @@ type Reader {
   // For each stretch, the line of the strand that's along it.
   strand_lines: Map<Text, Int> = Map(),
   stretches: Names<Shape> = Names { kind: "string" },
-  strings: Names<List<StretchId>> = Names { kind: "string" },  // All that on= can name.
+
+  // What on= can name: each string, spiral and strand, with the stretches that it stands for.
+  on_names: Names<List<StretchId>> = Names { kind: "string" },
   effects: Names<Size> = Names { kind: "effect" },
   show_line: Int? = none,
 }
@@ -350,7 +355,7 @@ fn Reader.spiral_shape(self, statement: Statement) -> Shape {
 
 fn Reader.add_string(edit self, statement: Statement) {
   shape = @read_shape(statement)
-  @strings.define(statement, [StretchId { string: @show.strings.size, stretch: 0 }])
+  @on_names.define(statement, [StretchId { string: @show.strings.size, stretch: 0 }])
   supply = @supplies.find(statement, statement.text("supply"))
   bulb_count = statement.whole("bulbs", 1)
   (full, idle) = read_watts(statement)
@@ -358,15 +363,25 @@ fn Reader.add_string(edit self, statement: Statement) {
     Bulb { position: shape.wire.point_at(along), along, stretch: 0, supply, idle, full }
   })
 
-  spec before = @show
-  @show.strings.push(LightString {
-    name: shape.name,
-    route: Route([shape]),
-    strand: none,
-    first_bulb: @show.bulbs.size,
-    bulb_count,
-  })
+  @wire_in(shape.name, Route([shape]), none, bulbs)
+}
 
+// Puts a string and its bulbs at the end of the wiring order.
+fn Reader.wire_in(
+  edit self,
+  name: Str,
+  take route: Route,
+  strand: Strand?,
+  take bulbs: List<Bulb>,
+) {
+  proved require is_hung(
+    LightString { name, route, strand, first_bulb: 0, bulb_count: bulbs.size },
+    bulbs,
+  )
+
+  spec before = @show
+  first_bulb = @show.bulbs.size
+  @show.strings.push(LightString { name, route, strand, first_bulb, bulb_count: bulbs.size })
   @show.bulbs.append(bulbs)
   prove every string in before.strings { is_hung(string, @show.bulbs) }
   prove is_hung(@show.strings[before.strings.size], @show.bulbs)

@@ -80,7 +80,7 @@ fn Reader.chosen_stretches(self, statement: Statement) -> List<StretchId> {
 
   var chosen = Set<StretchId>()
   for name in names {
-    for id in @strings.find(statement, name) {
+    for id in @on_names.find(statement, name) {
       if chosen.has(id) {
         stretch = @show.strings[id.string].route.stretches[id.stretch].name
         how = if names.count(other => other == stretch) > 1 { "lists" } else { "reaches" }

@@ -79,17 +79,15 @@ fn Reader.add_strand(edit self, statement: Statement) {
     }
   })
 
+  // An effect can be on any one stretch, or on the whole strand.
   string = @show.strings.size
   ids = List.filled_by(route.stretches.size, stretch => StretchId { string, stretch })
-  for id in ids { @strings.things[route.stretches[id.stretch].name] = [id] }
-  @strings.define(statement, ids)
+  for id in ids {
+    @on_names.define_as(route.stretches[id.stretch].name, statement, [id])
+  }
 
-  spec before = @show
-  first_bulb = @show.bulbs.size
-  @show.strings.push(LightString { name: statement.name(), route, strand, first_bulb, bulb_count })
-  @show.bulbs.append(bulbs)
-  prove every each in before.strings { is_hung(each, @show.bulbs) }
-  prove is_hung(@show.strings[string], @show.bulbs)
+  @on_names.define(statement, ids)
+  @wire_in(statement.name(), route, strand, bulbs)
 }
 
 fn read_strand(statement: Statement, route: Route) -> Strand {
