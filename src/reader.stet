@@ -38,6 +38,11 @@ const shortest = 0.001        // A millimeter, or a millisecond.
 const most_fps = 1000         // Times are written to the millisecond.
 const most_bulb_watts = 1000  // With this, a supply's total can't overflow.
 
+// These are for a show with no `show` line, or one that leaves them out.
+const default_length_ms = 10_000
+const default_fps = 20
+const default_ease_ms = 1000
+
 // Playing holds every frame in memory.
 const most_frames = 1_000_000
 const most_colors = 500_000_000  // There's one for each bulb in each frame.
@@ -71,16 +76,13 @@ data StretchId { string: Size, stretch: Size }
 
 type Reader {
   purpose: Purpose,
-  show: Show = Show {},
+  show: Show = Show { timing: timing_for(default_length_ms, default_fps, default_ease_ms) },
   supplies: Names<Size> = Names { kind: "supply" },
   hooks: Names<Point> = Names { kind: "hook" },
   trunks: Names<Trunk> = Names { kind: "trunk" },
-  // For each stretch, the line of the strand that's along it.
-  strand_lines: Map<Text, Int> = Map(),
+  strand_lines: Map<Text, Int> = Map(),  // The line of each stretch's strand.
   stretches: Names<Shape> = Names { kind: "string" },
-
-  // What on= can name: each string, spiral and strand, with the stretches that it stands for.
-  on_names: Names<List<StretchId>> = Names { kind: "string" },
+  on_names: Names<List<StretchId>> = Names { kind: "string" },  // What each name in on= reaches.
   effects: Names<Size> = Names { kind: "effect" },
   show_line: Int? = none,
 }
@@ -193,11 +195,16 @@ fn Reader.set_timing(edit self, statement: Statement) {
   if @show_line is not none { fail statement.mistake("there's already a show line") }
   @show_line = statement.line
 
-  fps = statement.whole("fps", 1, most_fps, fallback: 20)
-  length_ms = statement.thousandths("length", fallback: 10_000)
+  fps = statement.whole("fps", 1, most_fps, fallback: default_fps)
+  length_ms = statement.thousandths("length", fallback: default_length_ms)
   if length_ms == 0 { fail statement.mistake("length must be more than 0") }
-  ease_ms = statement.thousandths("ease", fallback: 1000)
-  @show.timing = Timing {
+  ease_ms = statement.thousandths("ease", fallback: default_ease_ms)
+  @show.timing = timing_for(length_ms, fps, ease_ms)
+}
+
+// Rounds both times up to whole frames.
+fn timing_for(length_ms: Int, fps: Int, ease_ms: Int) -> Timing {
+  Timing {
     frames: (length_ms * fps).ceil_div(1000),
     fps,
     ease_frames: max((ease_ms * fps).ceil_div(1000), 1),

@@ -119,8 +119,12 @@ test "ease is rounded up to whole frames" {
   expect read_show("{yard}\n{two_strings}\nshow ease={ease}").timing.ease_frames == frames
 }
 
+test "a show has the timing that README.md gives, with an empty show line or none" {
+  expect read_show("{yard}\n{two_strings}\n{each("show", "")}").timing
+    == Timing { frames: 200, fps: 20, ease_frames: 20 }
+}
+
 test "a show's length is rounded up to whole frames" {
-  expect read_show("{yard}\n{two_strings}\nshow").timing == Timing {}
   expect read_show("{yard}\n{two_strings}\nshow length=0.1 fps=30 ease=0").timing
     == Timing { frames: 3, fps: 30, ease_frames: 1 }
   expect read_show("{yard}\n{two_strings}\nshow length=0.101 fps=30 ease=0.5").timing

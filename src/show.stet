@@ -8,7 +8,7 @@ import ./wire { Point, is_even_distance }
 pub type Milliwatts = Int where 0 <= it <= 1_000_000_000
 
 pub data Show {
-  timing: Timing = Timing {},
+  timing: Timing,
   supplies: List<Supply> = [],
   trunks: List<Trunk> = [],
   panels: List<Panel> = [],
@@ -20,9 +20,9 @@ pub data Show {
 pub type Count = Size where it >= 1
 
 pub data Timing {
-  frames: Count = 200,
-  fps: Count = 20,
-  ease_frames: Count = 20,  // How long dimming takes to go from full brightness to dark.
+  frames: Count,
+  fps: Count,
+  ease_frames: Count,  // How long dimming takes to go from full brightness to dark.
 }
 
 pub fn Timing.seconds_at(self, frame: Int) -> F64 { F64(frame) / F64(@fps) }
