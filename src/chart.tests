@@ -12,8 +12,7 @@ fn red_shapes(watts: Str, start: Int) -> List<Text> {
     glow base brightness=20
     glow flash color=white start={start} end={start}.03 priority=1
     """)
-  readings = meter.measure(show, play(show))
-  svg = draw(show, readings, 100).xml() + draw_overloads(show, readings, 100).xml()
+  svg = draw(show, meter.measure(show, play(show)), 100)
   svg.lines()
     .filter(line => line.starts_with("<path") and line.contains(red))
     .map(line => Text(line))

@@ -33,20 +33,23 @@ const bulb_layer = """
 // This is written a bulb at a time, since the whole of it can be very large.
 pub fn write_svg(show: Show, frames: [Frame], add: fn([u8]) fails io.Error) {
   scene = scenery.view_of(show)
-  add(`<svg xmlns="http://www.w3.org/2000/svg" style="background:#04060f" `)
-  height = scene.height + chart.height(show)
-  add("viewBox=\"0 0 {view.width} {height}\">\n<title>String lights preview</title>\n")
-  add(glow_filter)
-  add(scenery.draw(show, scene).xml())
-  add(bulb_layer)
+  add(before_bulbs(show, scene))
   poster = brightest(frames)
   for bulb in 0..show.bulbs.size { add(bulb_element(show, frames, scene, bulb, poster)) }
-  add("</g>\n")
-  readings = meter.measure(show, frames)
-  add(chart.draw(show, readings, scene.height).xml())
-  add(chart.playhead(show, scene.height))
-  add(chart.draw_overloads(show, readings, scene.height).xml())
-  add("</svg>\n")
+  add(after_bulbs(show, frames, scene))
+}
+
+// Opens the picture, draws the scenery and opens the bulbs' layer.
+fn before_bulbs(show: Show, scene: View) -> Text {
+  height = scene.height + chart.height(show)
+  var svg = `<svg xmlns="http://www.w3.org/2000/svg" style="background:#04060f" `
+  svg += "viewBox=\"0 0 {view.width} {height}\">\n<title>String lights preview</title>\n"
+  svg + glow_filter + scenery.draw(show, scene).xml() + bulb_layer
+}
+
+// Closes the bulbs' layer, draws the chart and closes the picture.
+fn after_bulbs(show: Show, frames: [Frame], scene: View) -> Text {
+  "</g>\n{chart.draw(show, meter.measure(show, frames), scene.height)}</svg>\n"
 }
 
 // A viewer that can't animate shows this frame.
@@ -94,15 +97,20 @@ spec fn steps_of(frames: [Frame], bulb: Size) -> [u8] {
   frames.map(frame => hex_code(frame.colors.get(bulb) else black)).join(";".bytes)
 }
 
-// Nothing calls this. It's here to claim that `write_svg` writes every bulb, in wiring order, after
-// five pieces of scenery and before five of the chart.
+// Nothing calls this. It's here to claim that `write_svg` writes every bulb, in wiring order, and
+// nothing else but `before_bulbs` and `after_bulbs`.
 pub fn pieces_written(show: Show, frames: [Frame]) -> List<List<u8>> {
   spec scene = scenery.view_of(show)
   spec poster = brightest(frames)
   claim if succeeds {
-    result.size == 5 + show.bulbs.size + 5 and every bulb in 0..show.bulbs.size {
-      result[5 + bulb] == bulb_element(show, frames, scene, bulb, poster).bytes
+    result.size == 1 + show.bulbs.size + 1 and every bulb in 0..show.bulbs.size {
+      result[1 + bulb] == bulb_element(show, frames, scene, bulb, poster).bytes
     }
+  }
+
+  claim if succeeds {
+    result[0] == before_bulbs(show, scene).bytes
+      and result[1 + show.bulbs.size] == after_bulbs(show, frames, scene).bytes
   }
 
   var pieces = List<List<u8>>()
