@@ -6,7 +6,7 @@ import cli
 import io
 import system
 import ./ceilings { FloorsTooHigh }
-import ./existing { begins_as_show }
+import ./overwrite_guard { Overwrite, begins_as_show, refuse_to_overwrite }
 import ./picture
 import ./playback { play }
 import ./power { can_idle }
@@ -46,16 +46,16 @@ claim before play(show) {
   show.timing.frames <= 1_000_000 and show.timing.frames * show.bulbs.size <= 500_000_000
 }
 
-fn load(file: cli.FileOrDash, output: Output, purpose: reader.Purpose) -> Show {
+fn read_input(input: Path?) -> List<u8> {
+  io.reader_or_stdin(input).read_all() catch io.Error(e) {
+    fail Failure { exit_code: 2, message: "{e}" }
+  }
+}
+
+fn parse_show(bytes: [u8], purpose: reader.Purpose) -> Show {
   claim if succeeds {
     can_idle(result) and is_wired(result.strings, result.bulbs.size)
   }
-
-  bytes = io.reader_or_stdin(file.path()).read_all() catch io.Error(e) {
-    fail Failure { exit_code: 2, message: "{e}" }
-  }
-
-  if output.out is some(out) { refuse_to_overwrite(out.path(), file, bytes) }
 
   text = bytes.utf8() else fail Failure { exit_code: 1, message: "the show isn't UTF-8 text" }
   reader.read_show(text, purpose) catch Mistake(mistake) { fail failure_for(mistake) }
@@ -64,28 +64,6 @@ fn load(file: cli.FileOrDash, output: Output, purpose: reader.Purpose) -> Show {
 fn failure_for(mistake: Mistake) -> Failure {
   place = if mistake.line is some(line) { "line {line}: " } else { "" }
   Failure { exit_code: 1, message: "{place}{mistake.message}" }
-}
-
-fn refuse_to_overwrite(out: Path, input: cli.FileOrDash, bytes: [u8]) {
-  if is_source(out, input, bytes) {
-    fail Failure { exit_code: 2, message: "--out would overwrite the show" }
-  }
-
-  if begins_as_show(out) {
-    fail Failure { exit_code: 2, message: "--out would overwrite a show" }
-  }
-}
-
-// Whether `out` is where these bytes were read from. Standard input or a pipe doesn't say which
-// file feeds it, so then any file that has the same bytes counts.
-fn is_source(out: Path, input: cli.FileOrDash, bytes: [u8]) -> Bool {
-  if input.path() is some(path) {
-    if io.is_same_file(path, out) { return true }
-    if io.stat(path) is some(stat) and stat.kind is :file { return false }
-  }
-
-  stat = io.stat(out) else return false
-  stat.kind is :file and stat.size == bytes.size and io.read(out) == bytes
 }
 
 fn run(command: Command) {
@@ -98,8 +76,11 @@ fn run(command: Command) {
       (show, options)
   }
 
-  show = load(file, output, if command is :bulbs(_, _) { :list } else { :play })
-  io.save_or_print(output.out?.path(), add => match command {
+  (input, out) = (file.path(), output.out?.path())
+  bytes = read_input(input)
+  if out is some(path) { refuse_to_overwrite(path, input, bytes) }
+  show = parse_show(bytes, if command is :bulbs(_, _) { :list } else { :play })
+  io.save_or_print(out, add => match command {
     :svg(_, _) => picture.write_svg(show, play(show), add)
     :table(_, _) => tables.write_colors(show, play(show), add)
     :power(_, _) => add(report.describe(show, play(show)))
@@ -118,6 +99,7 @@ fn main() -> u8 {
   run(options.command) catch e {
     return match e {
       Failure(failure) => complain(failure.exit_code, failure.message)
+      Overwrite(refusal) => complain(2, refusal.message)
       io.Error(reason) => complain(3, "can't write the output: {reason}")
     }
   }

@@ -152,3 +152,12 @@ test "a show with a mistake in its first word is kept, however its path is spell
     expect read_file("porch.show") == show
   })
 }
+
+test "a show is read before -o is checked, and only decoded afterward" with scenarios {
+  with_porch(() => {
+    expect run_command("bulbs x -o porch")
+      == CommandResult { exit_code: 2, stderr: "lights: \"x\": no such file or folder\n" }
+    expect run_command("bulbs - -o porch", input: [0xff])
+      == CommandResult { exit_code: 2, stderr: overwrites_a_show }
+  })
+}

@@ -1,6 +1,30 @@
-// Looks at the file that saving would replace.
+// Keeps `-o` from saving over a show.
 import io
 import ./reader
+
+// What saving would overwrite: the show that's being read, or any other.
+pub table Overwrite | message: Str {
+  source            | "--out would overwrite the show"
+  other             | "--out would overwrite a show"
+}
+
+// Fails if `out` mustn't be replaced. The show's bytes came from `input`, or else standard input.
+pub fn refuse_to_overwrite(out: Path, input: Path?, bytes: [u8]) {
+  if is_source(out, input, bytes) { fail Overwrite.source }
+  if begins_as_show(out) { fail Overwrite.other }
+}
+
+// Whether `out` is where these bytes were read from. Standard input or a pipe doesn't say which
+// file feeds it, so then any file that has the same bytes counts.
+fn is_source(out: Path, input: Path?, bytes: [u8]) -> Bool {
+  if input is some(path) {
+    if io.is_same_file(path, out) { return true }
+    if io.stat(path) is some(stat) and stat.kind is :file { return false }
+  }
+
+  stat = io.stat(out) else return false
+  stat.kind is :file and stat.size == bytes.size and io.read(out) == bytes
+}
 
 // Whether this is an ordinary file whose first word is one that a show's line can start with.
 pub fn begins_as_show(path: Path) -> Bool {
