@@ -140,9 +140,9 @@ fn Reader.read_pass(edit self, pass: Pass, lines: [Statement]) {
       == before + if pass is :lights { wiring_order(lines[..at]) } else { [] }
 
     kind = kind_of(statement)
-    match (pass, @strand_line_for(kind, statement)) {
-      (:stretches, some(_)) => @add_stretch(statement)
-      (:lights, some(strand_line)) => refuse_bulbs(statement, strand_line)
+    match pass {
+      :stretches if @strand_line_for(kind, statement) is not none => @add_stretch(statement)
+      :lights if @strand_line_for(kind, statement) is some(line) => refuse_bulbs(statement, line)
       else => if kind.pass == pass { @add(kind, statement) }
     }
 
@@ -376,7 +376,7 @@ fn Reader.add_string(edit self, statement: Statement) {
 // Puts a string and its bulbs at the end of the wiring order.
 fn Reader.wire_in(
   edit self,
-  name: Str,
+  take name: Text,
   take route: Route,
   strand: Strand?,
   take bulbs: List<Bulb>,
