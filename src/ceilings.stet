@@ -1,5 +1,5 @@
 // How far each tier has to be dimmed for one frame to fit one supply.
-import ./color { black }
+import ./color { Led, black }
 import ./layers {
   Gain, Layer, asked, blend, blended, full_gain, is_full, full_gains_give_all,
   lower_gains_give_less, painted, dark_gains_give_nothing,

@@ -5,34 +5,24 @@ proof fn full_gains_draw_all(demand: Demand, gains: [Gain]) {
   require is_full(gains, demand.layers.size)
   claim demand.blended_load(gains) == demand.asked_load()
 
-  prove every at in 0..demand.show.bulbs.size {
-    demand.blended_share(gains, at) == demand.asked_share(at)
+  layers = demand.layers
+  prove every at in 0..demand.show.bulbs.size, led: Led {
+    blended(layers, gains, at, led) == asked(layers, at, led)
   } by {
-    full_gains_give_all(demand.layers, gains, at, :red, demand.layers.size)
-
-    // The same goes for green,
-    full_gains_give_all(demand.layers, gains, at, :green, demand.layers.size)
-    full_gains_give_all(demand.layers, gains, at, :blue, demand.layers.size)  // and for blue.
+    full_gains_give_all(layers, gains, at, led, layers.size)
   }
 }
 
 pub proof fn dark_gains_draw_idle(demand: Demand, gains: [Gain]) {
   require gains.size == demand.layers.size
   require every tier in 0..gains.size { gains[tier] == 0 or not demand.gives_light(tier) }
-
   claim demand.blended_load(gains) == dark_load(demand.show, demand.supply)
 
-  prove every at in 0..demand.show.bulbs.size {
-    demand.blended_share(gains, at) == power.share(demand.show, demand.supply, at, 0)
+  layers = demand.layers
+  prove every at, bulb in demand.show.bulbs, led: Led {
+    if bulb.supply == demand.supply { blended(layers, gains, at, led) == 0 }
   } by {
-    if demand.show.bulbs[at].supply == demand.supply {
-      // Red gets no light.
-      dark_gains_give_nothing(demand.layers, gains, at, :red, demand.layers.size)
-
-      // The same goes for green,
-      dark_gains_give_nothing(demand.layers, gains, at, :green, demand.layers.size)
-      dark_gains_give_nothing(demand.layers, gains, at, :blue, demand.layers.size)  // and for blue.
-    }
+    dark_gains_give_nothing(layers, gains, at, led, layers.size)
   }
 }
 
@@ -46,14 +36,13 @@ pub proof fn lower_gains_draw_less(demand: Demand, low: [Gain], high: [Gain]) {
 
   claim demand.blended_load(low) <= demand.blended_load(high)
 
-  prove every at in 0..demand.show.bulbs.size {
-    demand.blended_share(low, at) <= demand.blended_share(high, at)
-  } by {
-    if demand.show.bulbs[at].supply == demand.supply {
-      lower_gains_give_less(demand.layers, low, high, at, :red, demand.layers.size)
-      lower_gains_give_less(demand.layers, low, high, at, :green, demand.layers.size)
-      lower_gains_give_less(demand.layers, low, high, at, :blue, demand.layers.size)
+  layers = demand.layers
+  prove every at, bulb in demand.show.bulbs, led: Led {
+    if bulb.supply == demand.supply {
+      blended(layers, low, at, led) <= blended(layers, high, at, led)
     }
+  } by {
+    lower_gains_give_less(layers, low, high, at, led, layers.size)
   }
 }
 

@@ -217,94 +217,6 @@ pub spec fn is_near(gains: [Gain], others: [Gain], step: Int) -> Bool {
     and every tier in 0..gains.size { (gains[tier] - others[tier]).abs() <= step }
 }
 
-pub proof fn lower_gains_give_less(
-  layers: [Layer],
-  low: [Gain],
-  high: [Gain],
-  bulb: Int,
-  led: Led,
-  tiers: Int,
-) {
-  require tiers <= low.size, tiers <= high.size
-  require every tier in 0..tiers {
-    low[tier] <= high[tier] or painted(layers, tier, bulb, led) == 0
-  }
-
-  claim weighted(layers, low, bulb, led, tiers) <= weighted(layers, high, bulb, led, tiers)
-
-  if tiers > 0 {
-    lower_gains_give_less(layers, low, high, bulb, led, tiers - 1)
-  }
-}
-
-pub proof fn full_gains_give_all(layers: [Layer], gains: [Gain], bulb: Int, led: Led, tiers: Int) {
-  require is_full(gains, layers.size), tiers <= layers.size
-  claim weighted(layers, gains, bulb, led, tiers) == full_gain * total(layers, bulb, led, tiers)
-
-  if tiers > 0 { full_gains_give_all(layers, gains, bulb, led, tiers - 1) }
-}
-
-pub proof fn dark_gains_give_nothing(
-  layers: [Layer],
-  gains: [Gain],
-  bulb: Int,
-  led: Led,
-  tiers: Int,
-) {
-  require tiers <= gains.size
-  require every tier in 0..tiers { gains[tier] == 0 or painted(layers, tier, bulb, led) == 0 }
-  claim weighted(layers, gains, bulb, led, tiers) == 0
-
-  if tiers > 0 { dark_gains_give_nothing(layers, gains, bulb, led, tiers - 1) }
-}
-
-pub proof fn no_light_gives_nothing(
-  layers: [Layer],
-  gains: [Gain],
-  bulb: Int,
-  led: Led,
-  tiers: Int,
-) {
-  require total(layers, bulb, led, tiers) == 0
-  claim weighted(layers, gains, bulb, led, tiers) == 0
-
-  if tiers > 0 { no_light_gives_nothing(layers, gains, bulb, led, tiers - 1) }
-}
-
-pub proof fn one_tier_gives_less(
-  layers: [Layer],
-  gains: [Gain],
-  bulb: Int,
-  led: Led,
-  tier: Int,
-  tiers: Int,
-) {
-  require 0 <= tier < tiers <= gains.size
-  claim gains[tier] * painted(layers, tier, bulb, led) <= weighted(layers, gains, bulb, led, tiers)
-
-  if tier < tiers - 1 {
-    one_tier_gives_less(layers, gains, bulb, led, tier, tiers - 1)
-  }
-}
-
-pub proof fn near_gains_give_near(
-  layers: [Layer],
-  gains: [Gain],
-  others: [Gain],
-  step: Int,
-  bulb: Int,
-  led: Led,
-  tiers: Int,
-) {
-  require is_near(gains, others, step), tiers <= gains.size
-  claim weighted(layers, gains, bulb, led, tiers)
-    <= weighted(layers, others, bulb, led, tiers) + step * total(layers, bulb, led, tiers)
-
-  if tiers > 0 {
-    near_gains_give_near(layers, gains, others, step, bulb, led, tiers - 1)
-  }
-}
-
 test "at full gain, a blend is the undimmed color" (colors: List<Color>) {
   layers: List<Layer> = colors.map(each => [each])
   expect blend(layers, List.filled(colors.size, full_gain), 0) == undimmed(layers, 0)

@@ -12,7 +12,7 @@ import ./effects { light_from }
 import ./layers {
   Gain, Layer, blend, floors_of, full_gain, full_gains_give_all, is_as_asked, is_blend, asked,
   is_near, is_under, layers_at, priorities, blended, total, near_gains_give_near,
-  no_light_gives_nothing, layer_has_effect, one_tier_gives_less,
+  dark_gains_give_nothing, layer_has_effect, one_tier_gives_less,
 }
 import ./power { can_idle, load }
 import ./show { Show, skips_spares }

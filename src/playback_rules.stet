@@ -260,7 +260,7 @@ pub proof fn spare_bulbs_stay_dark(show: Show, frame: Size, bulb: Size) {
     seconds = F64(frame) / F64(show.timing.fps)
     prove every led: color.Led { blended(layers, gains, bulb, led) == 0 } by {
       prove every effect in show.effects { light_from(effect, seconds, bulb, led) == 0 }
-      no_light_gives_nothing(layers, gains, bulb, led, layers.size)
+      dark_gains_give_nothing(layers, gains, bulb, led, layers.size)
     }
   }
 }
