@@ -45,8 +45,6 @@
 - Wires pass through the ground and the house.
 
 ### Effects
-- A color is red, green and blue, each a whole number from 0 to 255. Frames and bulbs are numbered
-  from 0.
 - An effect plays in the frames from its start until just before its end, so one that falls between
   two frames isn't seen.
 - A chase treats its strings and stretches as joined end to end, in the order that `on` lists them,
@@ -56,9 +54,6 @@
   a twinkle. A twinkle's default seed is its position among the effects, so output always repeats.
 
 ### Dimming
-- A bulb draws its idle power, plus a third of its full power for each channel, in proportion to the
-  channel's value. That suits addressable LEDs. Losses in the wire aren't counted, so state a limit
-  with some room to spare.
 - A draw that equals the limit is within it.
 - A priority lights a bulb if its effects, before dimming, give any channel at least 1. That counts
   even if the light costs nothing, because the channel is already at 255 or the bulb has `watts=0`.
@@ -66,7 +61,6 @@
   afterward, even at a floor, so 30% of 102 is 30, and 30% of 3 is dark.
 - How far a priority gives way in a frame is worked out with the more important ones at full. If one
   of those is easing for another frame, the power that this frees goes unused.
-- A show loops, so an overload at its start is eased into from its end, and the other way round.
 - During a ramp, a higher priority can start to dim before a lower one has reached its floor. It's
   dimmed more than the lower one only if that has a floor, or while it eases for a frame in which the
   lower gives that supply no light.
@@ -80,7 +74,6 @@
 ### The report
 - It rounds watts up to the milliwatt. Its counts have commas, as in 1,200 hung, but a bulb's number
   has none, as in the tables.
-- It gives each effect's lowest level, over the frames in which it lights that supply's bulbs.
 
 ### The picture
 - It has a strand's `lead` as bare wire, and all of its route's hooks, even past its last bulb.

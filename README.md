@@ -1,14 +1,48 @@
 # String Lights Preview
 
-Describe the hooks, strings and tree trunks around your porch, and the effects to play on them.
-`lights` locates every bulb and plays the show as an animated SVG and a table of colors. Wherever
-the show would ask too much of a power supply, it eases down the less important effects first.
+`lights` lets you see a show of string lights before you climb the ladder. In a text file, you describe
+the hooks, strings and tree trunks around your porch, and the effects to play on them. It locates every
+bulb, and plays the show as an animated picture and as a table of colors. Wherever the show would ask
+too much of a power supply, it eases down the less important effects first.
+
+## A first show
+The file examples/eaves.show hangs three bulbs between two hooks. They glow red for three seconds, and
+a blue flash joins in for the middle one. The supply is too small for both, and the flash matters more.
+
+    show length=3 fps=1
+    supply plug watts=1.065
+    hook left  at=0,2.5,0
+    hook right at=4,2.5,0
+    string eaves hooks=left,right sag=0.5 supply=plug bulbs=3 watts=0.765
+    glow candle color=#c80000
+    glow flash  color=#0000ff start=1 end=2 priority=1
+
+From the top of this project, build the program, and then play the show:
 
     stet build -o tmp/lights
-    tmp/lights svg examples/porch.show -o tmp/porch.svg    # open this in a browser
-    tmp/lights table examples/porch.show -o tmp/porch.csv  # each bulb's color in each frame
-    tmp/lights power examples/porch.show                   # what's over, and what gives way
-    tmp/lights bulbs examples/porch.show                   # where each bulb is
+    tmp/lights table examples/eaves.show
+
+It prints each bulb's color in each frame. During the flash, the red is dimmed by half to make room.
+
+    frame,seconds,bulb,string,red,green,blue
+    0,0.000,0,eaves,200,0,0
+    0,0.000,1,eaves,200,0,0
+    0,0.000,2,eaves,200,0,0
+    1,1.000,0,eaves,100,0,255
+    1,1.000,1,eaves,100,0,255
+    1,1.000,2,eaves,100,0,255
+    2,2.000,0,eaves,200,0,0
+    2,2.000,1,eaves,200,0,0
+    2,2.000,2,eaves,200,0,0
+
+There are four commands. Try them on examples/porch.show too, which lights a whole house and two trees.
+
+| Command | What it makes |
+|-|-|
+| `tmp/lights svg examples/eaves.show -o tmp/eaves.svg` | This saves an animated picture, to open in a browser. A chart below the scene shows each supply's power. |
+| `tmp/lights table examples/eaves.show` | This prints the table of colors above, as CSV. |
+| `tmp/lights bulbs examples/eaves.show` | This prints a table of where each bulb is, also as CSV. |
+| `tmp/lights power examples/eaves.show` | This says what each supply draws, and which effects are dimmed for it. |
 
 Each command prints unless you give `-o`, and reads standard input if the show is `-`. It exits
 with 1 for a mistake in the show, 2 for a wrong command line or an unreadable show, and 3 if the
@@ -18,23 +52,29 @@ output can't be saved.
 whose first word, past any byte order mark, blank lines and comments, is one that a show's line can
 start with. Other files, such as earlier output, are replaced.
 
-## A show file
+## The two tables
+`table` has a row for each bulb in each frame, and `bulbs` has one row for each bulb.
 
-    show length=8 fps=20
-    supply plug watts=7
-    hook left  at=0,2.5,0
-    hook right at=4,2.5,0
-    trunk oak  at=5.5,0,1 radius=0.25 height=2.2
-    string eaves hooks=left,right sag=0.5 supply=plug bulbs=40 watts=0.2
-    spiral wrap  trunk=oak turns=6        supply=plug bulbs=60 watts=0.2
+| Column | In | What it means |
+|-|-|-|
+| `frame` | `table` | The frame's number, from 0 |
+| `seconds` | `table` | The time at which that frame begins |
+| `bulb` | both | The bulb's number in wiring order, from 0, counted through the whole show |
+| `string` | both | The string or spiral that it hangs on, or its strand if it's spare (see Strands) |
+| `red`, `green`, `blue` | `table` | Its color after dimming, as three whole numbers from 0 to 255 |
+| `supply` | `bulbs` | The supply that feeds it |
+| `along` | `bulbs` | The meters of wire from the start of its string, spiral or strand to the bulb |
+| `x`, `y`, `z` | `bulbs` | Its place, in meters: to the right, up from the ground, and toward the street |
 
-    glow  candle brightness=25 floor=30  # The lowest priority gives way first, down to its floor.
-    chase candy  color=red,green priority=1
-    sweep flash  color=white start=4 end=7 priority=2
+## Writing a show
+Each line starts with its kind, and then has any name and its `key=value` settings. Lines can come in
+any order. Units are meters, seconds and watts, and a place is `x,y,z`, as in the table above.
 
-Units are meters, seconds and watts. A place is `x,y,z`: to the right, up from the ground, and
-toward the street. Lines can come in any order. Settings in brackets are optional, and show their
-defaults.
+A word that starts with `#` begins a comment, which runs to the end of the line. So
+`color=red #00ff00 priority=3` is plain red, and sets no priority. A `#` inside a word is no comment,
+so write two colors as `color=red,#00ff00`.
+
+Below, settings in brackets are optional, and show their defaults.
 
 | Line | Settings |
 |-|-|
@@ -68,8 +108,10 @@ after the show, but it's a mistake to start at or after the show's end, which is
 whole frames.
 
 ## Strands
-A strand is lights as you buy them, with bulbs a fixed distance apart.
+A strand is lights as you buy them, with bulbs a fixed distance apart. This one runs between the first
+show's hooks, and then round a tree:
 
+    trunk oak    at=5.5,0,1 radius=0.25 height=2.2
     string eaves hooks=left,right sag=0.5
     spiral wrap  trunk=oak turns=6 from=2.2 to=0.3
     strand main  along=eaves,wrap supply=plug set=50 pitch=0.1 watts=0.3
@@ -90,15 +132,19 @@ idle power. **Missing** bulbs are the further ones that would fit. `power` count
 
 An effect's `on` can name a stretch, or a strand for its stretches in order, but can't reach one
 twice. Comets skip links, and spare bulbs don't count toward a glow's colors or a sweep's extent.
-In the tables, `string` is a bulb's stretch, or its strand if it's spare, and `along` is from the
-route's start, and keeps growing past its end. The picture has no wire past the last bulb.
+In `bulbs`, `along` is measured along the route, and keeps growing past its end. The picture has no
+wire past the last bulb.
 
 ## How it dims
-For each supply and frame, it finds how far the lowest priority has to come down, and touches the
+A bulb draws its idle power, plus a third of its `watts` for each of red, green and blue, in proportion
+to that channel's value. That suits addressable LEDs. Losses in the wire aren't counted, so state a limit
+with some room to spare.
+
+For each supply and frame, `lights` finds how far the lowest priority has to come down, and touches the
 next one only if coming down to its floor isn't enough. It then ramps down ahead of each such frame
-and back up after it. A frame asks nothing of a priority that gives the supply's bulbs no light in it,
-whether its effects are over, not begun, on other supplies or just dark. Effects of equal priority
-dim together.
+and back up after it. A show loops, so a ramp can cross from its end to its start. A frame asks nothing
+of a priority that gives the supply's bulbs no light in it, whether its effects are over, not begun, on
+other supplies or just dark. Effects of equal priority dim together.
 
 The picture charts the result. Every overloaded frame shows in red above its supply's limit line, at
 least two pixels wide and two high when the picture is 1,200 wide. A supply that's never over has no red.
@@ -113,71 +159,46 @@ the show, exit with 1, and say how much the floors need:
 
     lights: line 2: the bulbs on plug draw 0.19 W at 1.00 s, even with every effect down to its floor. Lower a floor, or use a larger supply
 
-## What's proved, and what's tested
-**Proved,** for any show that's read and played to its end.
-- Every bulb has exactly one whole-number color in every frame. The bulbs go in the order of
-  the lines that have them, and the table has a row for each in that order, frame by frame.
-- Each effect's light is counted once, at its own priority, from its start until just before its
-  end. Each priority's light is added up, to at most 255, and then dimmed to its level on that bulb's
-  supply. A bulb's color is the sum of those, rounded down, and again at most 255.
-- No supply exceeds its limit on any frame. That's by the model of power in NOTES.md, which
-  leaves out losses in the wire. A show is refused if a supply can't feed its bulbs when they're dark,
-  or can't feed some frame with every priority at its floor. Dimming finds a fit for every other show.
-- Bulbs on a supply that stays within its limit throughout get exactly the colors that the
-  effects add up to.
-- A priority is dimmed only for an overloaded frame that it lights. The less important ones that
-  light that frame are at their floors in it.
-  - It's dimmed no further than that frame, and the ramp to or from it, call for. That's worked out
-    with the more important ones at full, so some power can go unused while they're easing.
-  - On the ramp, those less important ones may be above their floors, by no more than the ramp allows.
-    Any whose floor is 0 is dimmed at least as much as the more important one.
-- From one frame to the next, a priority's dimming level moves by at most one frame's share of
-  `ease` (rounded up to 0.01%), even where the show loops. So dimming moves a channel by at most that
-  share of its priorities' light, rounded up. An effect's own changes can still be sudden.
-- A string's or a spiral's own bulbs are at even distances along its wire, from one end to the
-  other, to a trillionth of its length. That's for any wire from a micron to 1e30 m long.
-- The table's rows, and the colors listed for each bulb in the picture, are the colors that were
-  played. How they look isn't proved: the picture's glow brightens them, and a trunk hides them.
-- A priority is dimmed on a supply only within `ease` of a frame in which it lights that supply's
-  bulbs and the supply is overloaded. The show loops, so its end counts as next to its start.
-- A strand's first bulb is `lead` along its route, and each of the others is one `pitch` further,
-  to a millionth of it. Each belongs to the first stretch within a micron of that distance, or else
-  is spare. With `set`, it has whole sets, one more bulb wouldn't fit, and the last set is needed.
-- A spare bulb is black in every frame. It has the same supply and idle power as the rest of its
-  strand, and the supply's limit counts it.
-- A priority's floor is the highest among its effects, and its dimming level is never below
-  that, on any supply or frame. So each channel of a bulb keeps at least the floor's share of what
-  any one effect asks of it, rounded down. Faint light can still go black: 5% of 13 is 0.
-- `-o` saves only after checking its file, and finding that it doesn't begin as a show does.
-  Nothing else writes a file. Recognizing how a show begins is only tested.
-- Every frame that the chart's readings put over the limit gets a mark that spans it and is at
-  least two pixels wide. The readings, and a mark's height and drawing, are only tested.
-- No show is played that's over either limit on its size.
-- Every effect starts before the end of the show's last frame.
-- The level that `power` works out for an effect on a supply is the lowest that it has in any frame
-  in which it lights that supply's bulbs.
+## What's proved, and what's only tested
+The compiler proves these of every show that's read and played to its end:
+- **Colors.** Every bulb has exactly one whole-number color in every frame. It's the sum of the effects'
+  light, with each priority dimmed to its level, rounded down and at most 255. The table lists those
+  colors in wiring order, and the picture is given the same ones.
+- **Power.** No supply exceeds its limit on any frame, with power counted as in "How it dims". The bulbs
+  on a supply that stays within its limit throughout are never dimmed.
+- **What gives way.** A priority is dimmed only within `ease` of an overloaded frame that it lights. In
+  that frame, the less important ones that light the supply are at their floors. It's dimmed no further
+  than the frame and its ramp call for, supposing that the more important ones are at full.
+- **Easing.** From one frame to the next, a priority's level moves by at most one frame's share of
+  `ease`, rounded up to 0.01%. An effect's own changes can still be sudden.
+- **Floors.** No effect's level is below its floor, though faint light can still round down to black.
+  Dimming finds a fit for any show, unless some frame is over a limit with every effect at its floor.
+- **Spacing.** Apart from rounding, a string's or a spiral's own bulbs are evenly spaced along its wire,
+  if that's from a micron to 1e30 m long. A strand's are one `pitch` apart along its route, and `set`
+  buys the fewest sets that fill it. A spare bulb is always black, and its idle power is counted.
+- **Refusals.** No show is played that's too large, or has an effect that starts at or after its end.
+  `-o` saves only after checking that its file doesn't begin as a show does.
+- **The report and the chart.** The level that `power` works out for an effect is its lowest while it
+  lights that supply's bulbs. Each frame that the chart finds overloaded gets a mark at least two
+  pixels wide.
 
-**Where the proofs stop, and tests take over:**
-- Reading each line's words and numbers, such as a string's supply and watts, a strand's stretches and
-  pitch, an effect's bulbs, priority and floor, and how many frames `length` and `ease` come to. Which
-  shows are refused as mistakes is only tested too, and so is the message for floors that don't fit.
-- The color that a glow, chase, twinkle or sweep gives one bulb at one moment.
-- The wire's shape: its length, and the point that's a given distance along it. Tests check that it
-  meets its hooks, has the sag or length that was asked for, and hangs in balance.
-- The point that's a given distance along a route, and the report's counts of hung, spare and missing
-  bulbs. Tests compare those with exact arithmetic, on straight stretches.
-- Where the picture draws each bulb, how it's timed, and the scenery, including the ground. The
-  rest of the chart and of `power` is only tested too, and so are `bulbs` and printing or saving.
+These are only tested:
+- Reading the words and numbers of each line is tested, and so are the messages, and recognizing a
+  file that begins as a show does.
+- The color that an effect gives one bulb at one moment is tested.
+- The shape and length of a wire or a strand's route are tested, and so is the point that's a given
+  distance along it.
+- How the picture looks is tested, including where it draws each bulb, its timing, the ground and the
+  chart. If Chromium is installed, it draws first frames to check the bulbs' colors and the chart's red.
+  No test watches the animation.
+- The rest of `power`, all of `bulbs`, and printing and saving are tested.
 
-Generated shows with floors are compared with a slow model. A script also checks the order, the
-limits, the colors and a floor from the output alone, on 1,800 bulbs, and one checks a strand of a
-million. Another has Chromium, if it's installed, draw a first frame, and checks that no bulb looks
-darker than the table says. One more has it look for each overload's red in the chart. No test
-watches the animation.
+Tests also compare generated shows with a slow model of dimming, and check the output for 1,800 bulbs
+and for a strand of a million. Indexes and arithmetic that the compiler couldn't prove safe are checked
+as the program runs, as is an effect's level, and a failure stops it. Tests with extreme and damaged
+shows find none.
 
-**Checked at run time:** indexes and arithmetic that the compiler couldn't prove safe, and that an
-effect's level is from 0 to 1. A failure stops the program. Tests with extreme and damaged shows
-find none.
+`stet prove` checks the proofs, and `stet test --scripts` runs the tests.
 
 ## How large a show can be
 A show can have at most 1,000,000 frames, and its frames times its bulbs, spare ones included, can be

@@ -23,7 +23,7 @@ pub fn draw(show: Show, supply: Size, colors: [Color]) -> Int {
   total
 }
 
-// For claims: what a supply draws, straight from the model in NOTES.md.
+// For claims: what a supply draws, straight from the model in README.md.
 pub spec fn load(show: Show, supply: Int, colors: [Color]) -> Int {
   range_list(0, show.bulbs.size).sum(at => {
     color = colors.get(at) else black

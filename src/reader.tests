@@ -72,6 +72,11 @@ test "an effect's settings are read" {
   expect effect.priority == -3
 }
 
+test "a word that starts with # begins a comment, even if it looks like a color" {
+  effect = read_effect("glow g color=red #00ff00 priority=3")
+  expect effect.palette == [color.Named.red.color()] and effect.priority == 0
+}
+
 test "every kind of effect has a floor, which is 0 unless it's given" {
   kind = each("glow", "chase", "twinkle", "sweep")
   (setting, floor) = each(("", 0), ("floor=0", 0), ("floor=30", 30), ("floor=100", 100))

@@ -1,5 +1,6 @@
 // Where the show comes from, where the output goes, and the exit codes.
 import server/scenarios { CommandResult, read_file, run_command, start_command, write_file }
+import ../main { result_for }
 import ./shows { porch, positions, with_porch }
 
 test "bulbs are listed from a file or standard input, and printed or saved" with scenarios {
@@ -31,4 +32,16 @@ test "a reader that goes away ends the tool with 141" with scenarios {
     process.close_output()
     expect process.wait_for_exit(1m) == 141
   })
+}
+
+const readme: [u8] = embed "../../README.md"
+const first_show: [u8] = embed "../../examples/eaves.show"
+
+fn as_block(text: Str) -> Text { "\n\n{text.lines().map(line => "    {line}\n").join("")}\n" }
+
+test "README.md has its first show, and the table that it prints" with scenarios {
+  show = first_show.utf8_lossy()
+  result = result_for("table", show)
+  expect result.exit_code == 0
+  expect readme.contains(as_block(show)) and readme.contains(as_block(result.stdout))
 }
