@@ -9,6 +9,7 @@ proof fn full_gains_draw_all(demand: Demand, gains: [Gain]) {
   prove every at in 0..demand.show.bulbs.size, led: Led {
     blended(layers, gains, at, led) == asked(layers, at, led)
   } by {
+    // At full gain, no LED loses anything to rounding.
     full_gains_give_all(layers, gains, at, led, layers.size)
   }
 }
@@ -22,6 +23,7 @@ pub proof fn dark_gains_draw_idle(demand: Demand, gains: [Gain]) {
   prove every at, bulb in demand.show.bulbs, led: Led {
     if bulb.supply == demand.supply { blended(layers, gains, at, led) == 0 }
   } by {
+    // Each tier is either turned off, or has no light for this bulb.
     dark_gains_give_nothing(layers, gains, at, led, layers.size)
   }
 }

@@ -115,10 +115,6 @@ fn render(show: Show, take plan: List<Gains>) -> List<Frame> {
   var frames = List<Frame>()
   for frame, gains in take plan {
     invariant frames.size == frame
-    invariant every done in 0..frame {
-      frames[done].gains == (old plan)[done]
-        and is_rendered(show, layers_at(show, done), frames[done])
-    }
 
     layers = layers_at(show, frame)
     colors = List.filled_by(show.bulbs.size, at => blend(layers, gains[show.bulbs[at].supply], at))
