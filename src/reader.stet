@@ -60,11 +60,9 @@ fn Names.define(edit self, statement: Statement, take thing: T) {
 }
 
 fn Names.define_as(edit self, name: Str, statement: Statement, take thing: T) {
-  if @things.has(name) {
+  if @things.put(name, thing) is not none {
     fail statement.mistake("there's already one {@kind} named '{name}'")
   }
-
-  @things[name] = thing
 }
 
 fn Names.find(self, statement: Statement, name: Str) -> read T {
